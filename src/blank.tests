@@ -1,0 +1,61 @@
+import ./model
+
+fn is_value(kind: Kind, value: Str) -> Bool {
+  var scan = kind.start()
+  for c in value.chars { scan = scan.next(c) else return false }
+  scan.is_complete()
+}
+
+test "amounts" {
+  expect is_value(:amount, each("0", "0.5", "1500", "1,500", "12,345,678.90"))
+}
+
+test "what isn't an amount" {
+  value = each("", "0712345678", "1,50", "1500,000", "1.", ".5", "1.234", "-5", "1 500", "\u{663}")
+  expect not is_value(:amount, value)
+}
+
+test "every short amount agrees with the model" {
+  for value in model.texts("09,.", 8) + model.texts("1,", 12) + model.texts("0123456789/:,.", 3) {
+    expect is_value(:amount, value) == model.is_value(:amount, value)
+  }
+}
+
+test "every day and month agrees with the calendar" {
+  for year in [2027, 2028] {
+    for n in 0..10_000 {
+      value = "{(n / 100).zero_pad(2)}/{(n % 100).zero_pad(2)}/{year}"
+      expect is_value(:date, value) == model.is_value(:date, value)
+    }
+  }
+}
+
+test "every year agrees with the calendar" {
+  for day in ["28/02", "29/02", "29/03"] {
+    for year in 0..10_000 {
+      value = "{day}/{year.zero_pad(4)}"
+      expect is_value(:date, value) == model.is_value(:date, value)
+    }
+  }
+}
+
+test "a date has one format" {
+  expect is_value(:date, "08/01/2027")
+  expect not is_value(
+    :date,
+    each("8/1/2027", "08/01/27", "08-01-2027", "08/01/20270", "08/01/02027"),
+  )
+}
+
+test "a code is ASCII letters and digits" {
+  expect is_value(:code, "QK71xyZ09")
+  expect not is_value(:code, each("A B", "bit.ly", "A-1", "\u{410}", "@", "[", "`", "\{", "/", ":"))
+}
+
+test "free text stays on its line and in its direction" {
+  expect is_value(:text, "Ngũgĩ wa Thiong’o 🙂")
+  expect not is_value(
+    :text,
+    each("a\nb", "a\rb", "a\tb", "\u{0}", "\u{85}", "\u{2028}", "\u{202e}"),
+  )
+}

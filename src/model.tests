@@ -1,0 +1,47 @@
+// A slow, plain version of the rules in README.md, for tests to compare the real one with. It calls
+// none of the real code.
+import time
+import ./blank { Kind }
+
+pub fn is_value(kind: Kind, value: Str) -> Bool {
+  match kind {
+    :amount => is_amount(value)
+    :date => is_date(value)
+    :code => value.bytes.all(byte => byte.is_letter() or byte.is_digit())
+    :text => not value.chars.any(c => c.is_unsafe_to_print())
+  }
+}
+
+fn is_digits(text: Str, fewest: Int, most: Int) -> Bool {
+  fewest <= text.size <= most and text.bytes.all(byte => byte.is_digit())
+}
+
+fn is_amount(value: Str) -> Bool {
+  (shillings, cents) = value.cut('.')
+  if cents is some(digits) and not is_digits(digits, 1, 2) { return false }
+  if shillings.starts_with("0") { return shillings == "0" }
+
+  (first, others) = shillings.cut(',')
+  groups = others else return is_digits(first, 1, first.size)
+  is_digits(first, 1, 3) and groups.split(',').all(group => is_digits(group, 3, 3))
+}
+
+fn is_date(value: Str) -> Bool {
+  [day, month, year] = value.split('/').list() else return false
+  is_digits(day, 2, 2)
+    and is_digits(month, 2, 2)
+    and is_digits(year, 4, 4)
+    and time.Date.read("{year}-{month}-{day}") is some(date)
+    and 1900 <= date.year <= 2099
+}
+
+// Every text of up to `longest` characters from the alphabet, shortest first.
+pub fn texts(alphabet: Str, longest: Int) -> List<Text> {
+  var all: List<Text> = [""], last: List<Text> = [""]
+  for _ in 0..longest {
+    last = last.flat_map(text => alphabet.char_list().map(c => "{text}{c}"))
+    all.extend(last)
+  }
+
+  all
+}
