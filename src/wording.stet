@@ -1,0 +1,148 @@
+// A template's wording: how it's written, and which messages fit it.
+import server/store
+import ./blank { Blank, Kind, Length, date_length }
+
+// About ten SMS parts.
+pub const max_message_length = 1600
+
+// What a decoder leaves in place of bytes that it couldn't read. Fixed text never has it, which
+// coverage.stet relies on.
+pub const replacement_char: Char = '\u{fffd}'
+
+pub type FixedChar = Char where it != replacement_char
+pub type Part = fixed(FixedChar) | blank(Blank)
+
+pub spec fn Part.allows(self, value: [Char]) -> Bool {
+  match self {
+    :fixed(c) => value.size == 1 and value[0] == c
+    :blank(blank) => blank.allows(value)
+  }
+}
+
+// What it means for a message to fit a template: it can be cut into one piece for each part, with
+// nothing left over, so that each part allows its piece.
+pub spec fn fits(parts: [Part], message: [Char]) -> Bool {
+  decreases parts.size
+
+  if parts.is_empty() { return message.is_empty() }
+  any cut in 0..=message.size {
+    parts[0].allows(message[..cut]) and fits(parts[1..], message[cut..])
+  }
+}
+
+// Lets a claim speak of every message, of any length.
+pub spec data Message { chars: List<Char> }
+
+// The parts are saved beside the source, so that a change to the parser can't change what an
+// approval means.
+pub type Wording { pub readonly source: Text, pub readonly parts: List<Part> }
+pub Wording is store.Row
+
+pub table WordingError | reason: Literal {
+  empty                | "can't be empty"
+  too_long             | "could make a message of over 1,600 characters"
+  stray_brace          | `has a brace with no partner (write {{ or }} for a brace in fixed text)`
+  unprintable          | "has a control character, a direction mark or U+FFFD"
+  unknown_kind         | "has a blank that isn't an amount, a date, a code or text"
+  bad_length           | `has a blank that needs a length from 1 to 160, as in {text:20} or {code:4-6}`
+  date_with_length     | `has a date with a length (write {date})`
+}
+
+// Reads a template such as "Paid KES {amount:10} on {date}. Ref {code:8-10}".
+pub fn Wording.parse(source: Str) -> Wording {
+  var parts = List<Part>(), rest = source
+  while rest.chars.first() is some(c) {
+    if rest.starts_with(`{{`) or rest.starts_with(`}}`) {
+      parts.push(parse_fixed(c))
+      rest = rest[2..]
+    } else if c == '}' {
+      fail WordingError.stray_brace
+    } else if c == '{' {
+      (inside, after) = rest[1..].cut('}')
+      rest = after else fail WordingError.stray_brace
+      parts.push(:blank(parse_blank(inside)))
+    } else {
+      parts.push(parse_fixed(c))
+      rest = rest[c.utf8_size()..]
+    }
+  }
+
+  if parts.is_empty() { fail WordingError.empty }
+  if max_length(parts) > max_message_length { fail WordingError.too_long }
+  Wording { source, parts }
+}
+
+// A reviewer has to be able to see what they sign.
+fn parse_fixed(c: Char) -> Part {
+  if c.is_unsafe_to_print() and c is not '\n' | '\r' { fail WordingError.unprintable }
+  :fixed(FixedChar.of(c) else fail WordingError.unprintable)
+}
+
+fn parse_blank(inside: Str) -> Blank {
+  (name, lengths) = inside.cut(':')
+  kind = Kind.from_name(name) else fail WordingError.unknown_kind
+  if kind is :date {
+    if lengths is not none { fail WordingError.date_with_length }
+    return Blank { kind, min: date_length, max: date_length }
+  }
+
+  (min, max) = parse_lengths(lengths else "") else fail WordingError.bad_length
+  Blank { kind, min, max }
+}
+
+// Reads "4-6", or "6", which means "1-6".
+fn parse_lengths(text: Str) -> (Length, Length)? {
+  (first, second) = text.cut('-')
+  max = try parse_length(second else first)
+  min = try parse_length(if second is none { "1" } else { first })
+  if min <= max { (min, max) } else { none }
+}
+
+fn parse_length(text: Str) -> Length? { Length.of(try text.to_u64()) }
+
+// ## How long a message can be
+
+pub fn Part.min_length(self) -> Length {
+  if self is :blank(blank) { blank.min } else { 1 }
+}
+
+pub fn Part.max_length(self) -> Length {
+  if self is :blank(blank) { blank.max } else { 1 }
+}
+
+pub fn min_length(parts: [Part]) -> Int {
+  claim every message: Message {
+    if fits(parts, message.chars) { result <= message.chars.size }
+  } by {
+    lengths_add_up(parts, message.chars)
+  }
+
+  parts.sum(part => Int(part.min_length()))
+}
+
+pub fn max_length(parts: [Part]) -> Int {
+  claim every message: Message {
+    if fits(parts, message.chars) { message.chars.size <= result }
+  } by {
+    lengths_add_up(parts, message.chars)
+  }
+
+  parts.sum(part => Int(part.max_length()))
+}
+
+proof fn lengths_add_up(parts: [Part], message: [Char]) {
+  require fits(parts, message)
+  claim is_within_lengths(parts, message.size)
+  decreases parts.size
+
+  if parts.is_empty() { return }
+  prove every cut in 0..=message.size {
+    if fits(parts[1..], message[cut..]) { is_within_lengths(parts[1..], message.size - cut) }
+  } by {
+    lengths_add_up(parts[1..], message[cut..])
+  }
+}
+
+spec fn is_within_lengths(parts: [Part], length: Int) -> Bool {
+  parts.sum(part => Int(part.min_length())) <= length <= parts.sum(part => Int(part.max_length()))
+}

@@ -1,0 +1,73 @@
+fn blank(kind: Kind, min: Length, max: Length) -> Part { :blank(Blank { kind, min, max }) }
+
+test "each way to write a blank" {
+  expect Wording.parse(`ũ{amount:10}{date}{code:4-6}{text:160}`).parts == [
+    :fixed('ũ'),
+    blank(:amount, 1, 10),
+    blank(:date, 10, 10),
+    blank(:code, 4, 6),
+    blank(:text, 1, 160),
+  ]
+}
+
+test "a doubled brace is fixed text" {
+  expect Wording.parse(`{{{date}}}`).parts == [:fixed('{'), blank(:date, 10, 10), :fixed('}')]
+}
+
+test "a bad template says what's wrong" {
+  expect Wording.parse("") fails :empty
+  for source in [`{`, `a}`, `{date`, `{date}}`] { expect Wording.parse(source) fails :stray_brace }
+  for source in [`{}`, `{name}`, `{Text:5}`] { expect Wording.parse(source) fails :unknown_kind }
+  for source in ["\t", "\u{202e}", "\u{fffd}"] { expect Wording.parse(source) fails :unprintable }
+  expect Wording.parse(`{date:10}`) fails :date_with_length
+}
+
+test "a blank needs a length in range" {
+  lengths = each(
+    "",
+    ":",
+    ":0",
+    ":161",
+    ":257",
+    ":6-4",
+    ":0-4",
+    ":-4",
+    ":4-",
+    ":+4",
+    ":1-2-3",
+    ":99999999999999999999",
+  )
+  expect Wording.parse("\{code{lengths}}") fails :bad_length
+}
+
+test "the limit is on the longest message, in characters" {
+  expect max_length(Wording.parse("ũ".repeat(1600)).parts) == 1600
+  expect Wording.parse(`{text:160}`.repeat(10) + "a") fails :too_long
+}
+
+test "lengths" {
+  parts = Wording.parse("KES\n" + `{amount:8} {date} {code:4-6}`).parts
+  expect min_length(parts) == 21 and max_length(parts) == 30
+}
+
+test "what's written reads back" (first: Part, second: Part, third: Part) {
+  var source = ""
+  for part in [first, second, third] {
+    source += match part {
+      :fixed(c) => if c is '{' | '}' { "{c}{c}" } else { "{c}" }
+      :blank(Blank { kind: :date, .. }) => "\{date}"
+      :blank(Blank { kind, min, max }) => "\{{kind.name}:{min}-{max}}"
+    }
+  }
+
+  if source.chars.any(c => c.is_unsafe_to_print() and c != '\n' and c != '\r') {
+    expect Wording.parse(source) fails :unprintable
+  } else {
+    expect Wording.parse(source).parts == [first, second, third]
+  }
+}
+
+test "any text is read or refused" (source: Text) {
+  wording = Wording.parse(source) catch _ { return }
+  expect wording.source == source
+}
