@@ -2,6 +2,25 @@
 // none of the real code.
 import time
 import ./blank { Kind }
+import ./wording { Part }
+
+// Tries every way of cutting the message up.
+pub fn fits(parts: [Part], message: Str) -> Bool {
+  match parts.first() {
+    none => message.is_empty()
+    some(:fixed(c)) => message.strip_prefix("{c}") is some(rest) and fits(parts[1..], rest)
+    some(:blank(blank)) => {
+      var value = ""
+      for c in message.chars {
+        value.push_char(c)
+        is_allowed = blank.min <= value.char_count() <= blank.max and is_value(blank.kind, value)
+        if is_allowed and fits(parts[1..], message[value.size..]) { return true }
+      }
+
+      false
+    }
+  }
+}
 
 pub fn is_value(kind: Kind, value: Str) -> Bool {
   match kind {
@@ -35,13 +54,18 @@ fn is_date(value: Str) -> Bool {
     and 1900 <= date.year <= 2099
 }
 
-// Every text of up to `longest` characters from the alphabet, shortest first.
-pub fn texts(alphabet: Str, longest: Int) -> List<Text> {
-  var all: List<Text> = [""], last: List<Text> = [""]
-  for _ in 0..longest {
-    last = last.flat_map(text => alphabet.char_list().map(c => "{text}{c}"))
+// Every way to join from one to `most` of these pieces.
+pub fn joinings(pieces: [Text], most: Int) -> List<Text> {
+  var all = List<Text>(), last: List<Text> = [""]
+  for _ in 0..most {
+    last = last.flat_map(text => pieces.map(piece => text + piece))
     all.extend(last)
   }
 
   all
+}
+
+// Every text of up to `longest` characters from the alphabet.
+pub fn texts(alphabet: Str, longest: Int) -> List<Text> {
+  joinings(alphabet.chars.map(c => "{c}"), longest) + [""]
 }

@@ -1,0 +1,61 @@
+import ./model
+import ./wording { Wording }
+
+fn passes(template: Str, message: Str) -> Bool {
+  matches(Wording.parse(template).parts, message.char_list())
+}
+
+const receipt = `Dear {text:12}, KES {amount:8} was paid on {date}. Ref {code:4-6}`
+const paid = "Dear Wanjirũ, KES 1,500.00 was paid on 08/01/2027. Ref QK71"
+
+test "a filled template passes" { expect passes(receipt, paid) }
+
+test "fixed text has to match exactly" {
+  for (from, to) in [
+    ("Dear", "dear"),
+    ("Dear", " Dear"),
+    ("was ", "was  "),
+    ("KES", "K\u{415}S"),
+    ("QK71", "QK71\n"),
+  ] {
+    expect not passes(receipt, paid.replace(from, to))
+  }
+}
+
+test "a blank has to obey its type" {
+  for (from, to) in [
+    ("1,500.00", "15,00.00"),
+    ("08/01", "30/02"),
+    ("QK71", "QK-71"),
+    ("Wanjirũ", "A\nB"),
+  ] {
+    expect not passes(receipt, paid.replace(from, to))
+  }
+}
+
+test "a blank has to obey its length, in characters" {
+  length = each(0..14)
+  expect passes(receipt, paid.replace("Wanjirũ", "ũ".repeat(length))) == (1 <= length <= 12)
+  expect passes(receipt, paid.replace("QK71", "7".repeat(length))) == (4 <= length <= 6)
+}
+
+test "a blank may hold the fixed text that follows it" {
+  expect passes(`{text:20} paid {amount:8}.`, "Pre paid Ltd paid 1.50.")
+}
+
+test "blanks that could end anywhere don't take long" {
+  template = `{text:16}`.repeat(99) + "!"
+  expect not passes(template, "a".repeat(800))
+  expect passes(template, "a".repeat(800) + "!")
+}
+
+test "every small template and message agree with the model" {
+  pieces: List<Text> = ["1", ".", `{amount:3}`, `{code:2-3}`, `{text:2}`]
+  messages = model.texts("01a.", 5)
+  for template in model.joinings(pieces, 3) {
+    parts = Wording.parse(template).parts
+    for message in messages {
+      expect matches(parts, message.char_list()) == model.fits(parts, message)
+    }
+  }
+}
