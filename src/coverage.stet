@@ -3,9 +3,17 @@
 // The two needn't line up part by part: one "{text:20}" covers "Mr {code:8} Jr". So this walks
 // through the new template a character at a time, trying each character that could come next, and
 // follows where the same characters would lead in the approved one.
+part proofs/coverage
+
 import ./blank { Scan }
 import ./matching { Place, advance, any_accepts, end_of, start }
 import ./wording { Message, Part, fits, replacement_char }
+
+pub spec fn covers(approved: [Part], new: [Part]) -> Bool {
+  every message: Message {
+    if fits(new, message.chars) { fits(approved, message.chars) }
+  }
+}
 
 // Contrived templates can take exponential time to compare, so a comparison may give up.
 pub type Coverage = covered | not_covered | undecided
@@ -14,15 +22,25 @@ pub type Coverage = covered | not_covered | undecided
 const usual_max_work = 20_000_000
 
 pub fn compare(approved: [Part], new: [Part], max_work: Int = usual_max_work) -> Coverage {
+  claim if result is :covered { covers(approved, new) }
+  claim if result is :not_covered { not covers(approved, new) }
+
   var goals: List<Goal> = [Goal { in_new: start, in_approved: [start] }], work = 0
   while goals.find_min_by(goal => goal.progress()) is some(earliest) {
+    invariant covers(approved, new) == all_hold(approved, new, goals)
+
     goal = goals.swap_remove(earliest)
     if goal.is_hopeless(approved, new) { return :not_covered }
 
-    for subgoal in take goal.subgoals(approved, new) {
+    subgoals = goal.subgoals(approved, new)
+    spec others_hold = all_hold(approved, new, goals)
+    for done, subgoal in subgoals {
+      invariant all_hold(approved, new, goals)
+        == (others_hold and all_hold(approved, new, subgoals[..done]))
+
       work += subgoal.in_approved.size
         * (goal.in_approved.size + goals.sum(each => each.in_approved.size))
-      add_goal(edit goals, subgoal)
+      add_goal(approved, new, edit goals, subgoal)
     }
 
     if work > max_work { return :undecided }
@@ -41,25 +59,48 @@ fn Goal.progress(self) -> (Int, Int) {
 }
 
 fn Goal.is_hopeless(self, approved: [Part], new: [Part]) -> Bool {
+  claim if result { not @holds(approved, new) } else { @holds_for(approved, new, []) }
+
+  proof try_shortest_and_longest(approved, new, self)
   if @in_new == end_of(new) { return not @in_approved.has(end_of(approved)) }
 
   // Inside a blank, the new template may be stuck as well, as "{amount:3}" is after "1,".
-  @in_approved.is_empty() and @in_new.open_blank is none
+  is_between_parts = @in_new.open_blank is none and @in_new.next < new.size
+  is_between_parts and @in_approved.is_empty()
 }
 
 // What's left to show after one more character.
 fn Goal.subgoals(self, approved: [Part], new: [Part]) -> List<Goal> {
+  claim @holds(approved, new) == (@holds_for(approved, new, []) and all_hold(approved, new, result))
+
+  chars = chars_to_try(new, @in_new)
   var subgoals = List<Goal>()
-  for c in chars_to_try(new, @in_new) {
-    for in_new in advance(new, [@in_new], c) {
-      add_goal(edit subgoals, Goal { in_new, in_approved: advance(approved, @in_approved, c) })
+  for tried, c in chars {
+    invariant all_hold(approved, new, subgoals)
+      == every each in chars[..tried] { @holds_after(approved, new, each) }
+
+    reached = advance(new, [@in_new], c)
+    spec others_hold = all_hold(approved, new, subgoals)
+    in_approved = if reached.is_empty() { [] } else { advance(approved, @in_approved, c) }
+    for done, in_new in reached {
+      invariant all_hold(approved, new, subgoals)
+        == (others_hold and every each in reached[..done] {
+          Goal { in_new: each, in_approved }.holds(approved, new)
+        })
+
+      add_goal(approved, new, edit subgoals, Goal { in_new, in_approved: copy in_approved })
     }
+
+    proof one_step(approved, new, self, c, reached, in_approved)
   }
 
+  proof enough_is_tried(approved, new, self, chars)
   subgoals
 }
 
 fn chars_to_try(parts: [Part], place: Place) -> List<Char> {
+  claim is_enough(parts, place, result)
+
   if place.open_blank is some(blank) { return chars_for(blank.scan) }
   match parts.get(place.next) {
     some(:fixed(c)) => [c]
@@ -71,14 +112,19 @@ fn chars_to_try(parts: [Part], place: Place) -> List<Char> {
 // Amounts, dates and codes are ASCII. For free text, it's enough to try the hardest character: one
 // that no fixed text has, so that only free text accepts it, which would accept any other too.
 fn chars_for(scan: Scan) -> List<Char> {
+  claim is_enough_for(scan, result)
+
   if scan is :text { [replacement_char] } else { List.filled_by(128, code => Char(u8(code))) }
 }
 
 // Keeps only the hardest goals, which is what keeps their number small.
-fn add_goal(edit goals: List<Goal>, take new: Goal) {
-  if goals.any(goal => goal.implies(new)) { return }
-  goals.retain(goal => not new.implies(goal))
-  goals.push(new)
+fn add_goal(approved: [Part], new: [Part], edit goals: List<Goal>, added: Goal) {
+  claim all_hold(approved, new, goals)
+    == (all_hold(approved, new, old goals) and added.holds(approved, new))
+
+  if goals.any(goal => goal.implies(added)) { return }
+  goals.retain(goal => not added.implies(goal))
+  goals.push(added)
 }
 
 fn Goal.implies(self, other: Goal) -> Bool {

@@ -49,22 +49,22 @@ pub spec fn any_accepts(parts: [Part], places: [Place], rest: [Char]) -> Bool {
   any place in places { place.accepts(parts, rest) }
 }
 
-// Returns where one more character can lead from any of these places.
-pub fn advance(parts: [Part], places: [Place], c: Char) -> List<Place> {
-  claim every rest: Message {
+// Whether `reached` accepts just what `places` do once they've read `c`.
+pub spec fn advances(parts: [Part], places: [Place], c: Char, reached: [Place]) -> Bool {
+  every rest: Message {
     if rest.chars.first() == c {
-      any_accepts(parts, places, rest.chars) == any_accepts(parts, result, rest.chars[1..])
+      any_accepts(parts, places, rest.chars) == any_accepts(parts, reached, rest.chars[1..])
     }
   }
+}
+
+// Returns where one more character can lead from any of these places.
+pub fn advance(parts: [Part], places: [Place], c: Char) -> List<Place> {
+  claim advances(parts, places, c, result)
 
   var reached = List<Place>()
   for done, place in places {
-    invariant every rest: Message {
-      if rest.chars.first() == c {
-        any_accepts(parts, places[..done], rest.chars)
-          == any_accepts(parts, reached, rest.chars[1..])
-      }
-    }
+    invariant advances(parts, places[..done], c, reached)
 
     moves = place.moves(parts, c)
     prove every rest: Message {

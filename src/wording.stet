@@ -1,6 +1,8 @@
 // A template's wording: how it's written, and which messages fit it.
+part proofs/wording
+
 import server/store
-import ./blank { Blank, Kind, Length, date_length }
+import ./blank { Blank, Kind, Length, Scan, date_length }
 
 // About ten SMS parts.
 pub const max_message_length = 1600
@@ -127,22 +129,9 @@ pub fn max_length(parts: [Part]) -> Int {
     lengths_add_up(parts, message.chars)
   }
 
-  parts.sum(part => Int(part.max_length()))
-}
-
-proof fn lengths_add_up(parts: [Part], message: [Char]) {
-  require fits(parts, message)
-  claim is_within_lengths(parts, message.size)
-  decreases parts.size
-
-  if parts.is_empty() { return }
-  prove every cut in 0..=message.size {
-    if fits(parts[1..], message[cut..]) { is_within_lengths(parts[1..], message.size - cut) }
-  } by {
-    lengths_add_up(parts[1..], message[cut..])
+  claim fits(parts, longest_message(parts)) and longest_message(parts).size == result by {
+    longest_message_fits(parts)
   }
-}
 
-spec fn is_within_lengths(parts: [Part], length: Int) -> Bool {
-  parts.sum(part => Int(part.min_length())) <= length <= parts.sum(part => Int(part.max_length()))
+  parts.sum(part => Int(part.max_length()))
 }

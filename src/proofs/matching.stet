@@ -11,7 +11,7 @@ proof fn blank_moves_are_exact(parts: [Part], blank: OpenBlank, next: Size, rest
     == blank.moves(next, rest[0]).accepts(parts, rest[1..])
 }
 
-proof fn moves_are_exact(parts: [Part], place: Place, rest: [Char]) {
+pub proof fn moves_are_exact(parts: [Part], place: Place, rest: [Char]) {
   require not rest.is_empty(), parts.size <= 1 << 48
   claim place.accepts(parts, rest) == place.moves(parts, rest[0]).accepts(parts, rest[1..])
 
