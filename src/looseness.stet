@@ -1,0 +1,70 @@
+// How much of a message its sender can word freely, and whether that's enough to hide any message.
+//
+// Free text is uncontrolled, and so is a code, since its letters can spell a word. Amounts and
+// dates have no letters.
+import unicode
+import ./wording { Part }
+
+const max_uncontrolled = 80  // half of an SMS
+const max_stretch = 40
+const max_per_fixed_letter = 3
+
+// It takes this many letters of fixed text to interrupt what's said in the blanks around them.
+const letters_to_end_stretch = 2
+
+pub table Looseness     | reason: Literal {
+  too_much_uncontrolled | "Codes and free text add up to over 80 characters."
+  long_stretch          | "Codes and free text run for over 40 characters with no fixed word between them."
+  too_little_fixed_text | "Codes and free text have over 3 characters for each letter of fixed text."
+}
+
+// Returns each way in which the template is too loose to approve.
+pub fn problems(parts: [Part]) -> List<Looseness> {
+  claim result.is_empty()
+    == (uncontrolled(parts) <= 80
+      and longest_stretch(parts) <= 40
+      and uncontrolled(parts) <= 3 * fixed_letters(parts))
+
+  total = uncontrolled(parts)
+  var found = List<Looseness>()
+  if total > max_uncontrolled { found.push(:too_much_uncontrolled) }
+  if longest_stretch(parts) > max_stretch { found.push(:long_stretch) }
+  if total > max_per_fixed_letter * fixed_letters(parts) { found.push(:too_little_fixed_text) }
+  found
+}
+
+// The most characters that the template's codes and free text can hold.
+pub fn uncontrolled(parts: [Part]) -> Int { parts.sum(part => uncontrolled_in(part)) }
+
+fn uncontrolled_in(part: Part) -> Int {
+  if part is :blank(blank) and blank.kind is :code | :text { blank.max } else { 0 }
+}
+
+// The most uncontrolled characters that can be read as one phrase. Splitting a blank in two, or
+// putting a space or a comma between the halves, doesn't make that any less.
+pub fn longest_stretch(parts: [Part]) -> Int {
+  claim every part in parts { uncontrolled_in(part) <= result }
+
+  var longest = 0, stretch = 0, letters_since_blank = 0
+  for done, part in parts {
+    invariant stretch >= 0 and every each in parts[..done] { uncontrolled_in(each) <= longest }
+
+    if is_fixed_letter(part) {
+      letters_since_blank += 1
+      if letters_since_blank >= letters_to_end_stretch { stretch = 0 }
+    } else if uncontrolled_in(part) > 0 {
+      letters_since_blank = 0
+      stretch += uncontrolled_in(part)
+      longest = max(longest, stretch)
+    }
+  }
+
+  longest
+}
+
+fn fixed_letters(parts: [Part]) -> Int { parts.count(part => is_fixed_letter(part)) }
+
+// Spaces, punctuation and invisible letters say nothing, so padding with them gains nothing.
+fn is_fixed_letter(part: Part) -> Bool {
+  part is :fixed(c) and unicode.is_letter(c) and not unicode.is_default_ignorable(c)
+}

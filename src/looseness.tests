@@ -1,0 +1,45 @@
+import ./wording { Wording }
+
+fn problems_of(source: Str) -> List<Looseness> { problems(Wording.parse(source).parts) }
+
+test "everyday templates aren't loose" {
+  source = each(
+    "Karibu!",
+    `{amount:8} {date}`,
+    `Code: {code:6-6}`,
+    `Dear {text:30}, your code is {code:6}`,
+    `{code:10} Confirmed. KES {amount:12} sent to {text:30} {code:10} on {date}.`,
+    `Habari {text:20}, umelipa KSh {amount:9} kwa {text:30}. Kumbukumbu {code:12}.`,
+  )
+
+  expect problems_of(source) == []
+}
+
+test "codes and free text are uncontrolled, and amounts and dates aren't" {
+  parts = Wording.parse(`Hi {text:20} {code:6}, pay {amount:9} by {date} to {code:7}`).parts
+  expect uncontrolled(parts) == 33 and longest_stretch(parts) == 26
+}
+
+test "a template that's one big blank is loose in every way" {
+  expect problems_of(`Dear customer, {text:160}`) == Looseness.all
+}
+
+test "each limit is exact" {
+  two = `Dear customer {text:40}, your parcel is waiting at {text:40}`
+  expect problems_of(two) == []
+  expect problems_of(two + ` door {code:1}`) == [:too_much_uncontrolled]
+  expect problems_of(`Your parcel is waiting at {text:41}`) == [:long_stretch]
+  expect problems_of(`Hi {text:6}`) == []
+  expect problems_of(`Hi {text:7}`) == [:too_little_fixed_text]
+}
+
+test "splitting a blank up doesn't hide it" {
+  gap = each("", " ", " ... ", "\n", " a ", `{amount:1}`, "\u{3164}\u{3164}")
+  words = (each(`{text:9}`, `{code:9}`) + gap).repeat(5)
+  expect problems_of("A notice from your bank: {words}") == [:long_stretch]
+}
+
+test "padding isn't fixed text" {
+  padding = each(" ", ".", "\n", "\u{200b}", "\u{3164}").repeat(100)
+  expect problems_of(`{text:30}` + padding) == [:too_little_fixed_text]
+}
