@@ -1,0 +1,65 @@
+// A submitted template, and the steps of its review.
+import server/store
+import ./looseness
+import ./wording { Wording }
+
+pub table Category | signatures_needed: Int {
+  transactional    | 1
+  promotion        | 2
+}
+
+pub type Reason = Text
+  where not it.is_blank() and it.char_count() <= 2000, "must say why, in up to 2,000 characters"
+
+pub data Signature { reviewer: Text, at: Moment }
+pub data Objection { by: Signature, reason: Reason }
+
+pub type Status = too_loose | pending | approved | returned(Objection)
+
+pub type Template {
+  pub readonly wording: Wording,
+  pub readonly category: Category,
+  pub readonly submitted_at: Moment,
+  pub readonly status: Status,
+  pub readonly signatures: List<Signature> = [],
+}
+  claim if @status is :approved { @signatures.size >= 1 }
+  claim if @status is :approved and @category is :promotion {
+    @signatures.size >= 2 and @signatures[0].reviewer != @signatures[@signatures.size - 1].reviewer
+  }
+
+pub Template is store.Row
+
+pub type Refusal = not_pending | already_signed
+
+pub fn Template.new(take wording: Wording, category: Category, now: Moment) -> Template {
+  claim result.status
+    == if looseness.problems(result.wording.parts).is_empty() { :pending } else { :too_loose }
+
+  status: Status = if looseness.problems(wording.parts).is_empty() { :pending } else { :too_loose }
+  Template { wording, category, submitted_at: now, status }
+}
+
+pub fn Template.sign(edit self, take signature: Signature) {
+  claim succeeds
+    == (old @status is :pending and not (old self).is_signed_by((old signature).reviewer))
+  claim if succeeds { @signatures == old @signatures + [old signature] } else { self == old self }
+  claim if succeeds {
+    (@status is :approved) == (@category is :transactional or @signatures.size >= 2)
+  }
+
+  if @status is not :pending { fail Refusal.not_pending }
+  if @is_signed_by(signature.reviewer) { fail Refusal.already_signed }
+  @signatures.push(signature)
+  if @signatures.size >= @category.signatures_needed { @status = :approved }
+}
+
+pub fn Template.is_signed_by(self, reviewer: Str) -> Bool {
+  @signatures.any(signature => signature.reviewer == reviewer)
+}
+
+// One reviewer's objection is enough, even if another has signed.
+pub fn Template.send_back(edit self, take objection: Objection) {
+  if @status is not :pending { fail Refusal.not_pending }
+  @status = :returned(objection)
+}
