@@ -1,11 +1,13 @@
 // Who is calling, and what they may do. A handler takes one of the callers below, and doesn't test
 // roles itself.
+import codec
 import error
 import server/auth
 import server/config
 import server/http { SignedIn }
 import server/verbs { NoDatabase }
 import ./role { Role }
+import ./state { database }
 
 // The operator lists everyone but the businesses in the environment. So no route can make a
 // reviewer, and nobody can give themselves a second signature.
@@ -28,7 +30,10 @@ pub fn sign_in(staff: StaffTokens, request: http.SignInRequest) -> auth.SignIn<T
     }
   }
 
-  :unknown
+  auth.by_hash(request.bearer(), hash => {
+    sender = database.state().sender_with_key(codec.hex(hash)) else return :unknown
+    :found(Role.business.caller_id(sender), Role.business.number)
+  })
 }
 
 fn permit(is_allowed: Bool) {
@@ -45,5 +50,37 @@ pub Admin is verbs.Caller<Text> {
   fn admit(take by: SignedIn<Text>, _given: (), edit _tx: NoDatabase) -> Admin {
     permit(by.role == Role.admin.number)
     Admin { caller: by }
+  }
+}
+
+data SenderInPath { sender: Text }
+
+// Another business's sender gets 404, as if it didn't exist.
+fn permit_own_business(by: SignedIn<Text>, sender: Str) {
+  permit(by.role == Role.business.number)
+  if by.id != Role.business.caller_id(sender) { fail error.not_found() }
+}
+
+// The business whose sender is in the path.
+pub check Business { pub caller: SignedIn<Text>, pub sender: Text }
+
+pub Business is verbs.Caller<Text> {
+  checks = ["own business"]
+
+  fn admit(take by: SignedIn<Text>, given: SenderInPath, edit _tx: NoDatabase) -> Business {
+    permit_own_business(by, given.sender)
+    Business { caller: by, sender: given.sender }
+  }
+}
+
+// Someone who may see the templates of the sender in the path.
+pub check Viewer { pub sender: Text }
+
+pub Viewer is verbs.Caller<Text> {
+  checks = ["own business or reviewer"]
+
+  fn admit(take by: SignedIn<Text>, given: SenderInPath, edit _tx: NoDatabase) -> Viewer {
+    if by.role != Role.reviewer.number { permit_own_business(by, given.sender) }
+    Viewer { sender: given.sender }
   }
 }

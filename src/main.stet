@@ -9,9 +9,11 @@ import server/saved_state
 import ./access { StaffTokens }
 import ./senders
 import ./state { database }
+import ./submissions
 
 fn add_routes(edit router: http.Router<Text>) {
   senders.add_routes(edit router)
+  submissions.add_routes(edit router)
   router.health("/healthz", () => true)
 }
 
@@ -20,7 +22,7 @@ fn main() {
   host = settings.host("HOST") else "127.0.0.1"
   port = settings.port("PORT") else 8080
   staff = StaffTokens.from_env()
-  http_config = http.Config { max_body: 65_536 }
+  http_config = http.Config { max_body: 65_536, logged_params: ["sender", "id"] }
 
   // Check the settings first, since opening the data may upgrade it, and that can't be undone.
   http_config.validate(host)

@@ -60,3 +60,89 @@ test "only an admin registers a sender" {
     expect staff("smsc").post("/senders", body).status() == 403
   })
 }
+
+// ## Submitting
+
+data Shop { sender: Text, client: TestClient }
+
+fn open_shop(sender: Str) -> Shop {
+  Shop { sender, client: with_key(sender, register(sender).text_at("key")) }
+}
+
+fn Shop.templates(self) -> Text { "/senders/{@sender.percent_encode()}/templates" }
+
+fn Shop.submit(self, text: Str, category: Str = "transactional") -> Reply {
+  @client.post(@templates(), json.object().put("text", text).put("category", category).finish())
+}
+
+// Submits a template, and returns its path.
+fn Shop.add(self, text: Str, category: Str = "transactional") -> Text {
+  "{@templates()}/{@submit(text, category).text_at("id")}"
+}
+
+const receipt = `Dear {text:20}, we got KES {amount:9} on {date}. Ref {code:4-8}`
+
+test "a submitted template is measured, and waits for review" {
+  with_server(() => {
+    duka = open_shop("My Duka")
+    reply = duka.submit(receipt)
+    expect reply.status() == 201 and reply.text_at("status") == "pending"
+    expect reply.json_at("analysis")
+      == `{"min_length":44,"max_length":75,"plain_sms_parts":1,"max_sms_parts":2,`
+        + `"uncontrolled_length":28,"uncontrolled_percent":38,"longest_uncontrolled_stretch":20,`
+        + `"problems":[]}`
+
+    kill()
+    start([])
+    expect duka.client.get("{duka.templates()}/{reply.text_at("id")}").body == reply.body
+  })
+}
+
+test "a loose template is caught, and says why" {
+  with_server(() => {
+    reply = open_shop("DUKA").submit(`Hi {text:30}`)
+    expect reply.text_at("status") == "too_loose"
+    expect reply.text_at("analysis.problems.0.code") == "too_little_fixed_text"
+  })
+}
+
+test "a malformed template isn't saved" {
+  with_server(() => {
+    duka = open_shop("DUKA")
+    reply = duka.submit(`Dear {name}`)
+    expect reply.status() == 400 and reply.text_at("error") == "unknown_kind"
+    expect duka.client.post(duka.templates(), `{"text":"No category"}`).status() == 400
+    expect duka.client.get(duka.templates()).int_at("templates.size") == 0
+  })
+}
+
+test "a sender's templates are listed in pages, newest first" {
+  with_server(() => {
+    duka = open_shop("DUKA")
+    for text in ["One", "Two", "Three"] { _ = duka.submit(text) }
+    _ = open_shop("DUKA2").submit("Another sender's")
+
+    first = duka.client.get("{duka.templates()}?limit=2")
+    expect first.int_at("templates.size") == 2 and first.text_at("templates.0.text") == "Three"
+    second = duka.client.get("{duka.templates()}?from={first.text_at("next")}")
+    expect second.int_at("templates.size") == 1 and second.text_at("templates.0.text") == "One"
+  })
+}
+
+test "a template is seen by its business and by reviewers, and submitted by its business" {
+  with_server(() => {
+    (duka, rival) = (open_shop("DUKA"), open_shop("RIVAL"))
+    path = duka.add(receipt)
+    expect rival.client.get(path.replace("DUKA", "RIVAL")).status() == 404
+    for (client, to_see, to_submit) in [
+      (duka.client, 200, 201),
+      (staff("amina"), 200, 403),
+      (rival.client, 404, 404),
+      (staff("root"), 403, 403),
+      (staff("smsc"), 403, 403),
+    ] {
+      expect client.get(path).status() == to_see and client.get(duka.templates()).status() == to_see
+      expect Shop { sender: "DUKA", client }.submit(receipt).status() == to_submit
+    }
+  })
+}

@@ -1,7 +1,9 @@
 // The stored data, and the rules that every change to it has to follow.
+import error
 import server/saved_state { Tx }
 import server/store
 import ./role { Role }
+import ./template { Template }
 
 // The name that a phone shows a message to be from.
 pub type SenderId = Text
@@ -26,19 +28,52 @@ pub SenderIndexes is store.Indexes<Text, Sender> {
   }
 }
 
+// A template's sender, and then its id. Ids sort by the time of submission.
+pub type TemplateKey = (Text, Text)
+
+const max_templates_per_sender = 5000
+
 pub type State {
   pub senders: store.Table<Text, Sender, store.InMemory, SenderIndexes> = store.Table(),
+  pub templates: store.Table<TemplateKey, Template> = store.Table(),
 }
 
 pub State is store.Tables
 
 pub const database = saved_state.Database<State>.new()
 
+pub fn State.sender_with_key(self, key_hash: Str) -> Text? {
+  (sender, _) = try @senders.find(it => it.key_hash, key_hash)
+  sender
+}
+
 pub State is saved_state.Stored {
+  // A key may be replaced while a request that used it is still running.
+  fn check_caller(self, user: saved_state.AppUser, _now: Moment) {
+    key_hash = user.key_hash else return
+    if @sender_with_key(key_hash) is none { fail error.new(401, code: "key_replaced") }
+  }
+
   fn rules(before: State, after: State, edit tx: Tx) {
-    State { senders } = after
+    State { senders, templates } = after
 
     by_admin = senders.all_changes(before.senders, (_, _, _) => tx.role == Role.admin.number)
     tx.guard_rule("only an admin can change a sender", by_admin)
+
+    by_own_business = templates.all_changes(before.templates, ((sender, _), was, _) => {
+      was is not none or tx.user_id == Role.business.caller_id(sender)
+    })
+
+    tx.guard_rule("only a sender's business can submit its templates", by_own_business)
+
+    within_quota = templates.all_changes(before.templates, ((sender, _), was, _) => {
+      was is not none or templates.count_under(sender) <= max_templates_per_sender
+    })
+
+    tx.guard_rule(
+      "a sender has at most 5,000 templates",
+      within_quota,
+      message: "This sender has too many templates.",
+    )
   }
 }

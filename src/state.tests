@@ -1,5 +1,7 @@
 // These tests break each rule in `State.rules` on purpose. The routes never do, so nothing else
 // would notice if a rule were weakened or removed.
+import ./template { Category }
+import ./wording { Wording }
 
 // Returns the name of the rule that this caller's edit breaks, if any.
 fn broken_rule(before: State, role: Role, name: Str, make_edit: fn(edit State)) -> Text? {
@@ -17,4 +19,23 @@ test "only an admin can change a sender" {
   }))
 
   expect broken == if role is :admin { none } else { "only an admin can change a sender" }
+}
+
+fn submitted(source: Str, category: Category = :transactional) -> Template {
+  Template(Wording.parse(source), category, Moment.epoch())
+}
+
+test "only a sender's business can submit its templates" {
+  (role, name, template) = (each(Role.all), each("DUKA", "RIVAL"), submitted("Karibu"))
+  broken = broken_rule(State {}, role, name, state => state.templates.put(("DUKA", "1"), template))
+  expect (broken is none) == (role is :business and name == "DUKA")
+}
+
+test "a sender has at most 5,000 templates" {
+  (count, template) = (each(5000, 5001), submitted("Karibu"))
+  broken = broken_rule(State {}, :business, "DUKA", state => {
+    for id in 0..count { state.templates.put(("DUKA", "{id}"), copy template) }
+  })
+
+  expect (broken is none) == (count == 5000)
 }

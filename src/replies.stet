@@ -1,0 +1,80 @@
+// How templates are shown to businesses and reviewers.
+import json { Json }
+import server/http
+import ./looseness
+import ./sms
+import ./state { TemplateKey }
+import ./template { Category, Objection, Signature, Template }
+import ./wording { Part }
+
+pub data TemplateReply {
+  id: Text,
+  sender: Text,
+  text: Text,
+  category: Category,
+  submitted_at: Moment,
+  status: StatusName,
+  signatures: List<Signature>,
+  objection: Objection?,
+  analysis: Analysis,
+}
+
+pub TemplateReply is Json
+
+pub type StatusName = too_loose | pending | approved | returned
+
+pub fn TemplateReply.new(key: TemplateKey, template: Template) -> TemplateReply {
+  (sender, id) = key
+  TemplateReply {
+    id,
+    sender,
+    text: template.wording.source,
+    category: template.category,
+    submitted_at: template.submitted_at,
+    status: match template.status {
+      :too_loose => :too_loose
+      :pending => :pending
+      :approved => :approved
+      :returned(_) => :returned
+    },
+    signatures: template.signatures,
+    objection: if template.status is :returned(objection) { objection } else { none },
+    analysis: Analysis(template.wording.parts),
+  }
+}
+
+pub data Analysis {
+  min_length: Int,
+  max_length: Int,
+  plain_sms_parts: Int,
+  max_sms_parts: Int,
+  uncontrolled_length: Int,
+  uncontrolled_percent: Int,
+  longest_uncontrolled_stretch: Int,
+  problems: List<Problem>,
+}
+
+pub data Problem { code: Text, message: Text }
+
+fn Analysis.new(parts: [Part]) -> Analysis {
+  max_length = wording.max_length(parts)
+  uncontrolled_length = looseness.uncontrolled(parts)
+  Analysis {
+    min_length: wording.min_length(parts),
+    max_length,
+    plain_sms_parts: sms.plain_parts(parts),
+    max_sms_parts: sms.max_parts(parts),
+    uncontrolled_length,
+    uncontrolled_percent: (100 * uncontrolled_length).ceil_div(max_length),
+    longest_uncontrolled_stretch: looseness.longest_stretch(parts),
+    problems: looseness.problems(parts)
+      .map(found => Problem { code: found.name, message: found.reason }),
+  }
+}
+
+pub type PageSize = Int where 1 <= it <= 100
+pub data Paging { from: Text = "", limit: PageSize = 50 }
+pub Paging is http.Query
+
+pub data TemplatePage { templates: List<TemplateReply>, next: Text? }
+pub TemplatePage is Json
