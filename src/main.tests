@@ -146,3 +146,16 @@ test "a template is seen by its business and by reviewers, and submitted by its 
     }
   })
 }
+
+test "a new key stops the old one, and keeps the templates" {
+  with_server(() => {
+    duka = open_shop("DUKA")
+    path = duka.add(receipt)
+    expect duka.client.post("/senders/DUKA/key", "").status() == 403
+    expect staff("root").post("/senders/NOBODY/key", "").status() == 404
+
+    key = staff("root").post("/senders/DUKA/key", "").text_at("key")
+    expect duka.client.get(path).status() == 401
+    expect with_key("DUKA", key).get(path).status() == 200
+  })
+}

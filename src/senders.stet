@@ -8,7 +8,10 @@ import server/verbs { Verbs }
 import ./access { Admin }
 import ./state { database, Sender, SenderId }
 
-pub fn add_routes(edit router: http.Router<Text>) { router.write("POST /senders", register) }
+pub fn add_routes(edit router: http.Router<Text>) {
+  router.write("POST /senders", register)
+  router.write("POST /senders/:sender/key", replace_key)
+}
 
 data NewSender is Json { sender: SenderId }
 data SenderReply is Json { sender: Text }
@@ -22,5 +25,17 @@ fn register(admin: Admin, request: Request, new: NewSender) -> Response {
 
     state.senders.insert(new.sender, Sender { key_hash: codec.hex(key.hash) })
     http.json_of(201, SenderReply { sender: new.sender }).with_token("key", key)
+  })
+}
+
+fn replace_key(admin: Admin, request: Request, sender: Str) -> Response {
+  key = auth.new_token()
+  database.write(request, admin.caller, (state, tx) => {
+    tx.allow_when_full()  // A stolen key has to be stopped, even if it has filled the disk.
+    if not state.senders.update(sender, row => { row.key_hash = codec.hex(key.hash) }) {
+      fail error.not_found()
+    }
+
+    http.json_of(200, SenderReply { sender }).with_token("key", key)
   })
 }
