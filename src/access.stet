@@ -53,6 +53,17 @@ pub Admin is verbs.Caller<Text> {
   }
 }
 
+pub check Reviewer { pub caller: SignedIn<Text> }
+
+pub Reviewer is verbs.Caller<Text> {
+  checks = ["reviewer"]
+
+  fn admit(take by: SignedIn<Text>, _given: (), edit _tx: NoDatabase) -> Reviewer {
+    permit(by.role == Role.reviewer.number)
+    Reviewer { caller: by }
+  }
+}
+
 data SenderInPath { sender: Text }
 
 // Another business's sender gets 404, as if it didn't exist.

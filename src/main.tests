@@ -1,5 +1,6 @@
 // These tests run the real server on a simulated network, disk and clock.
 import json
+import tasks
 import server/scenarios { Reply, TestClient, anonymous, as_user, kill, start }
 
 with scenarios
@@ -157,5 +158,87 @@ test "a new key stops the old one, and keeps the templates" {
     key = staff("root").post("/senders/DUKA/key", "").text_at("key")
     expect duka.client.get(path).status() == 401
     expect with_key("DUKA", key).get(path).status() == 200
+  })
+}
+
+// ## Reviewing
+
+fn approve(reviewer: Str, path: Str) -> Reply { staff(reviewer).post("{path}/approve", "") }
+
+fn send_back(reviewer: Str, path: Str) -> Reply {
+  staff(reviewer).post("{path}/return", `{"reason":"Say how to opt out."}`)
+}
+
+const sale = `Save KES {amount:5} today. STOP *456*9*5#`
+
+test "the queue has what's waiting, from every sender, oldest first" {
+  with_server(() => {
+    (zuri, duka) = (open_shop("ZURI"), open_shop("DUKA"))
+    (first, second) = (zuri.add(receipt), duka.add(sale))
+    _ = duka.submit(`{text:160}`)
+
+    queue = staff("amina").get("/queue")
+    expect queue.int_at("templates.size") == 2 and queue.text_at("templates.0.sender") == "ZURI"
+    expect approve("amina", first).text_at("status") == "approved"
+    expect send_back("amina", second).text_at("status") == "returned"
+    expect staff("amina").get("/queue").int_at("templates.size") == 0
+  })
+}
+
+test "a promotion needs two different reviewers" {
+  with_server(() => {
+    path = open_shop("DUKA").add(sale, "promotion")
+    expect approve("amina", path).text_at("status") == "pending"
+    again = approve("amina", path)
+    expect again.status() == 409 and again.text_at("error") == "already_signed"
+
+    second = approve("otieno", path)
+    expect second.text_at("status") == "approved"
+    expect second.text_at("signatures.0.reviewer") == "reviewer:amina"
+    expect second.text_at("signatures.1.reviewer") == "reviewer:otieno"
+  })
+}
+
+test "a return is final, and the business is told why" {
+  with_server(() => {
+    duka = open_shop("DUKA")
+    path = duka.add(sale)
+    expect staff("amina").post("{path}/return", `{"reason":" "}`).status() == 400
+    expect send_back("amina", path).status() == 200
+    expect approve("otieno", path).text_at("error") == "not_pending"
+    expect duka.client.get(path).text_at("objection.reason") == "Say how to opt out."
+  })
+}
+
+test "only a reviewer reviews" {
+  with_server(() => {
+    duka = open_shop("DUKA")
+    path = duka.add(receipt)
+    for client in [duka.client, staff("root"), staff("smsc")] {
+      expect client.get("/queue").status() == 403
+      expect client.post("{path}/approve", "").status() == 403
+      expect client.post("{path}/return", `{"reason":"No"}`).status() == 403
+    }
+  })
+}
+
+test "a reviewer who signs twice at once counts once" {
+  with_server(() => {
+    path = open_shop("DUKA").add(sale, "promotion")
+    statuses = simulate(only: [], () => tasks.map_index(2, _ => approve("amina", path).status()))
+    expect statuses.sorted() == [200, 409]
+    expect staff("amina").get(path).text_at("status") == "pending"
+  })
+}
+
+test "when one reviewer approves as another returns, only one succeeds" {
+  with_server(() => {
+    path = open_shop("DUKA").add(receipt)
+    (approval, objection) = simulate(only: [], () => {
+      tasks.all(() => approve("amina", path).status(), () => send_back("otieno", path).status())
+    })
+
+    status = staff("amina").get(path).text_at("status")
+    expect (approval, objection, status) is (200, 409, "approved") | (409, 200, "returned")
   })
 }

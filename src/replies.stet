@@ -38,7 +38,7 @@ pub fn TemplateReply.new(key: TemplateKey, template: Template) -> TemplateReply 
       :returned(_) => :returned
     },
     signatures: template.signatures,
-    objection: if template.status is :returned(objection) { objection } else { none },
+    objection: template.objection(),
     analysis: Analysis(template.wording.parts),
   }
 }

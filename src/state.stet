@@ -2,8 +2,9 @@
 import error
 import server/saved_state { Tx }
 import server/store
+import ./looseness
 import ./role { Role }
-import ./template { Template }
+import ./template { Signature, Status, Template }
 
 // The name that a phone shows a message to be from.
 pub type SenderId = Text
@@ -31,11 +32,20 @@ pub SenderIndexes is store.Indexes<Text, Sender> {
 // A template's sender, and then its id. Ids sort by the time of submission.
 pub type TemplateKey = (Text, Text)
 
+pub data TemplateIndexes { queue: store.Index<Text> }
+
+pub TemplateIndexes is store.Indexes<TemplateKey, Template> {
+  fn add_keys(edit self, key: TemplateKey, template: Template) {
+    if template.status is :pending { @queue.add(key.1) }
+  }
+}
+
 const max_templates_per_sender = 5000
 
 pub type State {
   pub senders: store.Table<Text, Sender, store.InMemory, SenderIndexes> = store.Table(),
-  pub templates: store.Table<TemplateKey, Template> = store.Table(),
+  pub templates: store.Table<TemplateKey, Template, store.InMemory, TemplateIndexes> =
+    store.Table(),
 }
 
 pub State is store.Tables
@@ -66,6 +76,39 @@ pub State is saved_state.Stored {
 
     tx.guard_rule("only a sender's business can submit its templates", by_own_business)
 
+    by_reviewer = templates.all_changes(before.templates, (_, was, now) => {
+      if now is some(template) { is_decided_by_caller(was, template, tx) } else { true }
+    })
+
+    tx.guard_rule("only a reviewer can decide, and only in their own name", by_reviewer)
+
+    is_unaltered = templates.all_changes(before.templates, (_, was, now) => {
+      was is none or (now?.wording == was?.wording and now?.category == was?.category)
+    })
+
+    kept_unaltered =
+      tx.keeps_rule("a template is never reworded, relabeled or removed", is_unaltered)
+    proved require kept_unaltered
+
+    in_order = templates.all_changes(
+      before.templates,
+      (_, was, now) => is_next_status(was?.status, now?.status),
+    )
+    kept_in_order = tx.keeps_rule("a review's steps come in order", in_order)
+    proved require kept_in_order
+
+    loose_is_stopped = templates.all_changes(before.templates, (_, was, now) => {
+      if was is none and now is some(template) and template.status is :pending {
+        looseness.problems(template.wording.parts).is_empty()
+      } else {
+        true
+      }
+    })
+
+    kept_loose_is_stopped =
+      tx.keeps_rule("a loose template never reaches a reviewer", loose_is_stopped)
+    proved require kept_loose_is_stopped
+
     within_quota = templates.all_changes(before.templates, ((sender, _), was, _) => {
       was is not none or templates.count_under(sender) <= max_templates_per_sender
     })
@@ -76,4 +119,23 @@ pub State is saved_state.Stored {
       message: "This sender has too many templates.",
     )
   }
+}
+
+fn is_next_status(was: Status?, now: Status?) -> Bool {
+  match (was, now) {
+    (none, some(:too_loose | :pending)) => true
+    (some(:pending), some(:approved | :returned(_))) => true
+    else => was == now
+  }
+}
+
+fn is_decided_by_caller(was: Template?, now: Template, tx: Tx) -> Bool {
+  earlier = was else return now.signatures.is_empty()
+  signature = Signature { reviewer: tx.user_id, at: tx.now }
+  tx.role == Role.reviewer.number
+    and if now.objection() is some(objection) {
+      objection.by == signature and now.signatures == earlier.signatures
+    } else {
+      now.signatures == earlier.signatures + [signature]
+    }
 }

@@ -1,6 +1,6 @@
 // These tests break each rule in `State.rules` on purpose. The routes never do, so nothing else
 // would notice if a rule were weakened or removed.
-import ./template { Category }
+import ./template { Category, Objection }
 import ./wording { Wording }
 
 // Returns the name of the rule that this caller's edit breaks, if any.
@@ -38,4 +38,51 @@ test "a sender has at most 5,000 templates" {
   })
 
   expect (broken is none) == (count == 5000)
+}
+
+fn by(reviewer: Str) -> Signature { Signature { reviewer, at: Moment.epoch() } }
+
+fn Template.signed(take self, reviewer: Str = "reviewer:amina") -> Template {
+  @sign(by(reviewer))
+  self
+}
+
+fn Template.returned(take self, reviewer: Str = "reviewer:amina") -> Template {
+  @send_back(Objection { by: by(reviewer), reason: "No" })
+  self
+}
+
+// Returns the rule that Amina breaks by saving one template over another, if any.
+fn broken_by_saving(was: Template, now: Template, role: Role = :reviewer) -> Text? {
+  var before = State {}
+  before.templates.put(("DUKA", "1"), was)
+  broken_rule(before, role, "amina", state => state.templates.put(("DUKA", "1"), now))
+}
+
+test "only a reviewer can decide, and only in their own name" {
+  (rule, new) = ("only a reviewer can decide, and only in their own name", submitted("Karibu"))
+  expect broken_by_saving(new, new.signed()) is none
+  expect broken_by_saving(new, new.returned()) is none
+  expect broken_by_saving(new, new.signed("admin:amina"), :admin) == rule
+  expect broken_by_saving(new, new.signed("reviewer:otieno")) == rule
+  expect broken_by_saving(new, new.returned("reviewer:otieno")) == rule
+
+  sale = submitted("Sale", :promotion)
+  expect broken_by_saving(sale, sale.signed("reviewer:otieno").signed()) == rule
+}
+
+test "a template is never reworded, relabeled or removed" {
+  (rule, new) = ("a template is never reworded, relabeled or removed", submitted("Karibu"))
+  expect broken_by_saving(new, submitted("Kwaheri").signed()) == rule
+  expect broken_by_saving(submitted("Karibu", :promotion), new.signed()) == rule
+
+  var before = State {}
+  before.templates.put(("DUKA", "1"), new)
+  expect broken_rule(before, :reviewer, "amina", state => state.templates.remove(("DUKA", "1")))
+    == rule
+}
+
+test "a review's steps come in order" {
+  new = submitted("Karibu")
+  expect broken_by_saving(new.returned(), new.signed()) == "a review's steps come in order"
 }

@@ -30,7 +30,10 @@ pub type Template {
 
 pub Template is store.Row
 
-pub type Refusal = not_pending | already_signed
+pub table Refusal | reason: Literal {
+  not_pending     | "This template isn't waiting for review."
+  already_signed  | "The second signature has to be another reviewer's."
+}
 
 pub fn Template.new(take wording: Wording, category: Category, now: Moment) -> Template {
   claim result.status
@@ -62,4 +65,8 @@ pub fn Template.is_signed_by(self, reviewer: Str) -> Bool {
 pub fn Template.send_back(edit self, take objection: Objection) {
   if @status is not :pending { fail Refusal.not_pending }
   @status = :returned(objection)
+}
+
+pub fn Template.objection(self) -> Objection? {
+  if @status is :returned(objection) { objection } else { none }
 }

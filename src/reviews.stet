@@ -1,0 +1,52 @@
+// The reviewers' routes.
+import error
+import json { Json }
+import server/http { Request, Response }
+import server/verbs { Verbs }
+import ./access { Reviewer }
+import ./replies { Paging, TemplatePage, TemplateReply }
+import ./state { TemplateKey, database }
+import ./template { Objection, Reason, Signature }
+
+pub fn add_routes(edit router: http.Router<Text>) {
+  router.read("GET /queue", queue)
+  router.write("POST /senders/:sender/templates/:id/approve", approve)
+  router.write("POST /senders/:sender/templates/:id/return", send_back)
+}
+
+fn queue(_: Reviewer, request: Request, paging: Paging) -> TemplatePage {
+  database.read(request, state => {
+    oldest_first = state.templates.all_by(it => it.queue)
+    page =
+      oldest_first.page(paging.from, paging.limit, (key, template) => TemplateReply(key, template))
+    TemplatePage { templates: page.items, next: page.next }
+  })
+}
+
+fn approve(reviewer: Reviewer, request: Request, sender: Str, id: Str) -> Response {
+  decide(reviewer, request, (sender, id), :approve)
+}
+
+data Why is Json { reason: Reason }
+
+fn send_back(reviewer: Reviewer, request: Request, sender: Str, id: Str, why: Why) -> Response {
+  decide(reviewer, request, (sender, id), :send_back(why.reason))
+}
+
+type Decision = approve | send_back(Reason)
+
+fn decide(reviewer: Reviewer, request: Request, key: TemplateKey, decision: Decision) -> Response {
+  database.write(request, reviewer.caller, (state, tx) => {
+    var template = error.found(state.templates.get(key))
+    by = Signature { reviewer: tx.user_id, at: tx.now }
+    match decision {
+      :approve => template.sign(by)
+      :send_back(reason) => template.send_back(Objection { by, reason })
+    } catch refusal {
+      fail error.conflict("{refusal.reason}", code: "{refusal}")
+    }
+
+    state.templates.put(key, template)
+    http.json_of(200, TemplateReply(key, template))
+  })
+}
