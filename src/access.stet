@@ -64,6 +64,17 @@ pub Reviewer is verbs.Caller<Text> {
   }
 }
 
+pub check Gateway {}
+
+pub Gateway is verbs.Caller<Text> {
+  checks = ["gateway"]
+
+  fn admit(take by: SignedIn<Text>, _given: (), edit _tx: NoDatabase) -> Gateway {
+    permit(by.role == Role.gateway.number)
+    Gateway {}
+  }
+}
+
 data SenderInPath { sender: Text }
 
 // Another business's sender gets 404, as if it didn't exist.

@@ -7,6 +7,7 @@ import server/config
 import server/http
 import server/saved_state
 import ./access { StaffTokens }
+import ./gateway
 import ./reviews
 import ./senders
 import ./state { database }
@@ -16,6 +17,7 @@ fn add_routes(edit router: http.Router<Text>) {
   senders.add_routes(edit router)
   submissions.add_routes(edit router)
   reviews.add_routes(edit router)
+  gateway.add_routes(edit router)
   router.health("/healthz", () => true)
 }
 

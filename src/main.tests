@@ -1,7 +1,9 @@
 // These tests run the real server on a simulated network, disk and clock.
 import json
 import tasks
-import server/scenarios { Reply, TestClient, anonymous, as_user, kill, start }
+import server/scenarios {
+  Reply, TestClient, anonymous, as_user, checkpoint, count_writes_containing, kill, start,
+}
 
 with scenarios
 
@@ -240,5 +242,87 @@ test "when one reviewer approves as another returns, only one succeeds" {
 
     status = staff("amina").get(path).text_at("status")
     expect (approval, objection, status) is (200, 409, "approved") | (409, 200, "returned")
+  })
+}
+
+// ## The gateway
+
+fn question(sender: Str, message: Str) -> Text {
+  json.object().put("sender", sender).put("message", message).finish()
+}
+
+// Returns the path of the approval that the gateway is told covers this message.
+fn approval_of(sender: Str, message: Str) -> Text? {
+  reply = staff("smsc").post("/check", question(sender, message))
+  if reply.body == `{"passes":false}` { return none }
+
+  expect reply.json_at("passes") == "true"
+  "/senders/{sender}/templates/{reply.text_at("approval.id")}"
+}
+
+fn Shop.add_approved(self, text: Str, category: Str = "transactional") -> Text {
+  path = @add(text, category)
+  if category == "promotion" { _ = approve("otieno", path) }
+  expect approve("amina", path).text_at("status") == "approved"
+  path
+}
+
+const paid = "Dear Wanjirũ, we got KES 1,500.00 on 08/01/2027. Ref QK71X"
+const saving = "Save KES 500 today. STOP *456*9*5#"
+
+test "a message passes only if it fits its own sender's approval" {
+  with_server(() => {
+    path = open_shop("DUKA").add_approved(receipt)
+    _ = open_shop("DUK").add_approved(sale)
+
+    expect approval_of("DUKA", paid) == path
+    for sender in ["DUK", "duka", "NOBODY", "", "D".repeat(20_000)] {
+      expect approval_of(sender, paid) is none
+    }
+
+    for message in ["", saving, paid + ". Call us", paid.replace("08/01", "31/04")] {
+      expect approval_of("DUKA", message) is none
+    }
+  })
+}
+
+test "nothing passes on a template that's loose, returned or half signed" {
+  with_server(() => {
+    duka = open_shop("DUKA")
+    _ = duka.submit(`{text:160}`)
+    _ = send_back("amina", duka.add(sale))
+    path = duka.add(sale, "promotion")
+    _ = approve("amina", path)
+    expect approval_of("DUKA", saving) is none
+
+    _ = approve("otieno", path)
+    expect approval_of("DUKA", saving) == path
+  })
+}
+
+test "of several approvals, a promotion's is named, and otherwise the oldest" {
+  with_server(() => {
+    duka = open_shop("DUKA")
+    oldest = duka.add_approved(saving)
+    _ = duka.add_approved(sale)
+    expect approval_of("DUKA", saving) == oldest
+
+    promotion = duka.add_approved(sale, "promotion")
+    expect approval_of("DUKA", saving) == promotion
+  })
+}
+
+test "only the gateway checks messages, and they aren't kept" {
+  with_server(() => {
+    duka = open_shop("DUKA")
+    _ = duka.add_approved(receipt)
+    since = checkpoint()
+    for client in [duka.client, staff("root"), staff("amina")] {
+      expect client.post("/check", question("DUKA", paid)).status() == 403
+    }
+
+    expect approval_of("DUKA", paid) is not none
+    expect count_writes_containing("we got KES") > 0 and count_writes_containing("QK71X") == 0
+    expect since.places_reached("QK71X") == []
   })
 }

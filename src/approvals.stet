@@ -1,0 +1,47 @@
+// Searches of a sender's approved templates.
+import ./matching
+import ./state { State }
+import ./template { Category, Template }
+import ./wording { fits }
+
+pub data Approval { id: Text, category: Category }
+
+// Returns the approval that covers a message. If several do, a promotion's comes first, so that the
+// gateway never takes a promotion for something else. After that, the oldest template does.
+pub fn for_message(state: State, sender: Str, message: [Char]) -> Approval? {
+  claim if result is some(approval) {
+    state.templates.row((sender, approval.id)) is some(template)
+      and template.status is :approved
+      and template.category == approval.category
+      and fits(template.wording.parts, message)
+  } else {
+    every id: Text {
+      if state.templates.row((sender, id)) is some(template) and template.status is :approved {
+        not fits(template.wording.parts, message)
+      }
+    }
+  }
+
+  oldest_match(state, sender, :promotion, message)
+    else oldest_match(state, sender, :transactional, message)
+}
+
+fn oldest_match(state: State, sender: Str, category: Category, message: [Char]) -> Approval? {
+  for row in state.templates.all().under(sender) {
+    invariant every id: Text {
+      if state.templates.row((sender, id)) is some(template)
+          and template.status is :approved
+          and template.category == category {
+        _rest.rows_left().has((sender, id)) or not fits(template.wording.parts, message)
+      }
+    }
+
+    template = row.value()
+    is_candidate = template.status is :approved and template.category == category
+    if is_candidate and matching.matches(template.wording.parts, message) {
+      return Approval { id: row.key().1, category }
+    }
+  }
+
+  none
+}
