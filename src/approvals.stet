@@ -2,7 +2,7 @@
 import ./matching
 import ./state { State }
 import ./template { Category, Template }
-import ./wording { fits }
+import ./wording { Wording, fits }
 
 pub data Approval { id: Text, category: Category }
 
@@ -41,6 +41,15 @@ fn oldest_match(state: State, sender: Str, category: Category, message: [Char]) 
     if is_candidate and matching.matches(template.wording.parts, message) {
       return Approval { id: row.key().1, category }
     }
+  }
+
+  none
+}
+
+// Returns the id of the oldest approval that lets a new template skip review.
+pub fn for_template(state: State, sender: Str, new: Wording, category: Category) -> Text? {
+  for row in state.templates.all().under(sender) {
+    if row.value().vouches_for(new, category) { return row.key().1 }
   }
 
   none

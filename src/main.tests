@@ -326,3 +326,41 @@ test "only the gateway checks messages, and they aren't kept" {
     expect since.places_reached("QK71X") == []
   })
 }
+
+// ## Skipping review
+
+const narrower_receipt = `Dear Mama {text:15}, we got KES {amount:5} on {date}. Ref QK{code:2-6}`
+
+test "a template skips review once its own sender has an approval that covers it" {
+  with_server(() => {
+    duka = open_shop("DUKA")
+    path = duka.add(receipt)
+    expect duka.submit(narrower_receipt).text_at("status") == "pending"
+
+    id = approve("amina", path).text_at("id")
+    reply = duka.submit(narrower_receipt)
+    expect reply.text_at("status") == "covered" and reply.text_at("covered_by") == id
+    expect staff("amina").get("/queue").int_at("templates.size") == 1
+
+    expect duka.submit(narrower_receipt.replace("15", "16")).text_at("status") == "pending"
+    expect open_shop("RIVAL").submit(receipt).text_at("status") == "pending"
+  })
+}
+
+test "two approvals don't add up to cover a template" {
+  with_server(() => {
+    duka = open_shop("DUKA")
+    for text in [`Code {code:4-4}`, `Code {code:5-5}`] { _ = duka.add_approved(text) }
+    expect duka.submit(`Code {code:4-5}`).text_at("status") == "pending"
+  })
+}
+
+test "a promotion is only covered by an approval with two signatures" {
+  with_server(() => {
+    duka = open_shop("DUKA")
+    _ = duka.add_approved(sale)
+    expect duka.submit(saving, "promotion").text_at("status") == "pending"
+    _ = duka.add_approved(sale, "promotion")
+    expect duka.submit(saving, "promotion").text_at("status") == "covered"
+  })
+}

@@ -14,6 +14,7 @@ pub data TemplateReply {
   category: Category,
   submitted_at: Moment,
   status: StatusName,
+  covered_by: Text?,
   signatures: List<Signature>,
   objection: Objection?,
   analysis: Analysis,
@@ -21,7 +22,7 @@ pub data TemplateReply {
 
 pub TemplateReply is Json
 
-pub type StatusName = too_loose | pending | approved | returned
+pub type StatusName = covered | too_loose | pending | approved | returned
 
 pub fn TemplateReply.new(key: TemplateKey, template: Template) -> TemplateReply {
   (sender, id) = key
@@ -32,11 +33,13 @@ pub fn TemplateReply.new(key: TemplateKey, template: Template) -> TemplateReply 
     category: template.category,
     submitted_at: template.submitted_at,
     status: match template.status {
+      :covered(_) => :covered
       :too_loose => :too_loose
       :pending => :pending
       :approved => :approved
       :returned(_) => :returned
     },
+    covered_by: if template.status is :covered(approval_id) { approval_id } else { none },
     signatures: template.signatures,
     objection: template.objection(),
     analysis: Analysis(template.wording.parts),

@@ -4,7 +4,8 @@ import server/saved_state { Tx }
 import server/store
 import ./looseness
 import ./role { Role }
-import ./template { Signature, Status, Template }
+import ./template { Category, Signature, Status, Template }
+import ./wording { Wording }
 
 // The name that a phone shows a message to be from.
 pub type SenderId = Text
@@ -55,6 +56,10 @@ pub const database = saved_state.Database<State>.new()
 pub fn State.sender_with_key(self, key_hash: Str) -> Text? {
   (sender, _) = try @senders.find(it => it.key_hash, key_hash)
   sender
+}
+
+pub fn State.vouches_for(self, approval: TemplateKey, new: Wording, category: Category) -> Bool {
+  @templates.get(approval) is some(template) and template.vouches_for(new, category)
 }
 
 pub State is saved_state.Stored {
@@ -109,6 +114,17 @@ pub State is saved_state.Stored {
       tx.keeps_rule("a loose template never reaches a reviewer", loose_is_stopped)
     proved require kept_loose_is_stopped
 
+    is_covered = templates.all_changes(before.templates, ((sender, _), was, now) => {
+      if was is none and now is some(template) and template.status is :covered(approval_id) {
+        before.vouches_for((sender, approval_id), template.wording, template.category)
+      } else {
+        true
+      }
+    })
+
+    kept_covered = tx.keeps_rule("only a covered template skips review", is_covered)
+    proved require kept_covered
+
     within_quota = templates.all_changes(before.templates, ((sender, _), was, _) => {
       was is not none or templates.count_under(sender) <= max_templates_per_sender
     })
@@ -123,7 +139,7 @@ pub State is saved_state.Stored {
 
 fn is_next_status(was: Status?, now: Status?) -> Bool {
   match (was, now) {
-    (none, some(:too_loose | :pending)) => true
+    (none, some(:covered(_) | :too_loose | :pending)) => true
     (some(:pending), some(:approved | :returned(_))) => true
     else => was == now
   }

@@ -1,7 +1,6 @@
 // These tests break each rule in `State.rules` on purpose. The routes never do, so nothing else
 // would notice if a rule were weakened or removed.
-import ./template { Category, Objection }
-import ./wording { Wording }
+import ./template { Objection }
 
 // Returns the name of the rule that this caller's edit breaks, if any.
 fn broken_rule(before: State, role: Role, name: Str, make_edit: fn(edit State)) -> Text? {
@@ -85,4 +84,18 @@ test "a template is never reworded, relabeled or removed" {
 test "a review's steps come in order" {
   new = submitted("Karibu")
   expect broken_by_saving(new.returned(), new.signed()) == "a review's steps come in order"
+}
+
+test "only a covered template skips review" {
+  var before = State {}
+  before.templates.put(("DUKA", "approved"), submitted(`Code {code:6}`).signed())
+  before.templates.put(("DUKA", "pending"), submitted(`Code {code:6}`))
+
+  (sender, id) = (each("DUKA", "RIVAL"), each("approved", "pending", "missing"))
+  (length, category) = (each(6, 7), each(Category.all))
+  new = Template.covered(Wording.parse("Code \{code:{length}}"), category, Moment.epoch(), id)
+  broken =
+    broken_rule(before, :business, sender, state => state.templates.put((sender, "new"), new))
+  may_skip = sender == "DUKA" and id == "approved" and length == 6 and category is :transactional
+  expect broken == if may_skip { none } else { "only a covered template skips review" }
 }

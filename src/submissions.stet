@@ -4,6 +4,7 @@ import json { Json }
 import server/http { Request, Response }
 import server/verbs { Verbs }
 import ./access { Business, Viewer }
+import ./approvals
 import ./replies { Paging, TemplatePage, TemplateReply }
 import ./state { TemplateKey, database }
 import ./template { Category, Template }
@@ -23,9 +24,20 @@ fn submit(business: Business, request: Request, new: Submission) -> Response {
     fail error.with_field(error.bad_request("{e.reason}", code: "{e}"), "text")
   }
 
+  // The search may be long, so it's kept out of the change, which checks just the one that's found.
+  approval_id = database.read(
+    request,
+    state => approvals.for_template(state, business.sender, wording, new.category),
+  )
+
   database.write(request, business.caller, (state, tx) => {
     key: TemplateKey = (business.sender, tx.new_id())
-    template = Template(wording, new.category, tx.now)
+    template = match approval_id {
+      some(id) if state.vouches_for((business.sender, id), wording, new.category) =>
+        Template.covered(wording, new.category, tx.now, id)
+      else => Template(wording, new.category, tx.now)
+    }
+
     state.templates.insert(key, template)
     http.json_of(201, TemplateReply(key, template))
   })

@@ -1,5 +1,6 @@
 // A submitted template, and the steps of its review.
 import server/store
+import ./coverage
 import ./looseness
 import ./wording { Wording }
 
@@ -14,7 +15,7 @@ pub type Reason = Text
 pub data Signature { reviewer: Text, at: Moment }
 pub data Objection { by: Signature, reason: Reason }
 
-pub type Status = too_loose | pending | approved | returned(Objection)
+pub type Status = covered(approval_id: Text) | too_loose | pending | approved | returned(Objection)
 
 pub type Template {
   pub readonly wording: Wording,
@@ -41,6 +42,29 @@ pub fn Template.new(take wording: Wording, category: Category, now: Moment) -> T
 
   status: Status = if looseness.problems(wording.parts).is_empty() { :pending } else { :too_loose }
   Template { wording, category, submitted_at: now, status }
+}
+
+// A covered template adds no message to those that already pass, so it can't be too loose.
+pub fn Template.covered(
+  take wording: Wording,
+  category: Category,
+  now: Moment,
+  approval_id: Str,
+) -> Template {
+  Template { wording, category, submitted_at: now, status: :covered(approval_id) }
+}
+
+// Whether this template's approval lets another of the same sender's skip review.
+pub fn Template.vouches_for(self, new: Wording, category: Category) -> Bool {
+  claim if result {
+    @status is :approved and coverage.covers(@wording.parts, new.parts)
+  }
+
+  claim if result and category is :promotion { @category is :promotion }
+
+  @status is :approved
+    and @category.signatures_needed >= category.signatures_needed
+    and coverage.compare(@wording.parts, new.parts) is :covered
 }
 
 pub fn Template.sign(edit self, take signature: Signature) {
