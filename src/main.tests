@@ -364,3 +364,38 @@ test "a promotion is only covered by an approval with two signatures" {
     expect duka.submit(saving, "promotion").text_at("status") == "covered"
   })
 }
+
+// ## Revoking
+
+fn revoke(reviewer: Str, path: Str) -> Reply {
+  staff(reviewer).post("{path}/revoke", `{"reason":"It was used for fraud."}`)
+}
+
+test "a revoked approval passes nothing, and nor does what it covered" {
+  with_server(() => {
+    duka = open_shop("DUKA")
+    approval = duka.add_approved(sale)
+    covered = duka.add(saving)
+    expect revoke("otieno", covered).text_at("error") == "not_approved"
+    expect approval_of("DUKA", saving) == approval
+
+    expect revoke("otieno", approval).text_at("status") == "revoked"
+    expect approval_of("DUKA", saving) is none
+    expect duka.client.get(covered).text_at("status") == "lapsed"
+    expect approve("wanjiru", approval).text_at("error") == "not_pending"
+    expect duka.submit(saving).text_at("status") == "pending"
+  })
+}
+
+test "a template that's submitted as its cover is revoked isn't left covered" {
+  with_server(() => {
+    duka = open_shop("DUKA")
+    approval = duka.add_approved(sale)
+    (path, _) = simulate(only: [], () => {
+      tasks.all(() => duka.add(saving), () => revoke("amina", approval))
+    })
+
+    expect duka.client.get(path).text_at("status") is "pending" | "lapsed"
+    expect approval_of("DUKA", saving) is none
+  })
+}

@@ -3,8 +3,8 @@ import json { Json }
 import server/http
 import ./looseness
 import ./sms
-import ./state { TemplateKey }
-import ./template { Category, Objection, Signature, Template }
+import ./state { State, TemplateKey }
+import ./template { Category, Objection, Signature, Status, Template }
 import ./wording { Part }
 
 pub data TemplateReply {
@@ -22,9 +22,9 @@ pub data TemplateReply {
 
 pub TemplateReply is Json
 
-pub type StatusName = covered | too_loose | pending | approved | returned
+pub type StatusName = covered | lapsed | too_loose | pending | approved | returned | revoked
 
-pub fn TemplateReply.new(key: TemplateKey, template: Template) -> TemplateReply {
+pub fn TemplateReply.new(state: State, key: TemplateKey, template: Template) -> TemplateReply {
   (sender, id) = key
   TemplateReply {
     id,
@@ -32,17 +32,26 @@ pub fn TemplateReply.new(key: TemplateKey, template: Template) -> TemplateReply 
     text: template.wording.source,
     category: template.category,
     submitted_at: template.submitted_at,
-    status: match template.status {
-      :covered(_) => :covered
-      :too_loose => :too_loose
-      :pending => :pending
-      :approved => :approved
-      :returned(_) => :returned
-    },
+    status: status_name(state, sender, template.status),
     covered_by: if template.status is :covered(approval_id) { approval_id } else { none },
     signatures: template.signatures,
     objection: template.objection(),
     analysis: Analysis(template.wording.parts),
+  }
+}
+
+fn status_name(state: State, sender: Str, status: Status) -> StatusName {
+  match status {
+    :covered(approval_id) => {
+      approval =
+        state.templates.get((sender, approval_id)) else panic("templates are never removed")
+      if approval.status is :approved { :covered } else { :lapsed }
+    }
+    :too_loose => :too_loose
+    :pending => :pending
+    :approved => :approved
+    :returned(_) => :returned
+    :revoked(_) => :revoked
   }
 }
 

@@ -141,6 +141,7 @@ fn is_next_status(was: Status?, now: Status?) -> Bool {
   match (was, now) {
     (none, some(:covered(_) | :too_loose | :pending)) => true
     (some(:pending), some(:approved | :returned(_))) => true
+    (some(:approved), some(:revoked(_))) => true
     else => was == now
   }
 }

@@ -39,20 +39,24 @@ fn submit(business: Business, request: Request, new: Submission) -> Response {
     }
 
     state.templates.insert(key, template)
-    http.json_of(201, TemplateReply(key, template))
+    http.json_of(201, TemplateReply(state, key, template))
   })
 }
 
 fn list(viewer: Viewer, request: Request, paging: Paging) -> TemplatePage {
   database.read(request, state => {
     newest_first = state.templates.all().under(viewer.sender).reversed()
-    page =
-      newest_first.page(paging.from, paging.limit, (key, template) => TemplateReply(key, template))
+    page = newest_first.page(
+      paging.from,
+      paging.limit,
+      (key, template) => TemplateReply(state, key, template),
+    )
     TemplatePage { templates: page.items, next: page.next }
   })
 }
 
 fn show(viewer: Viewer, id: Str) -> TemplateReply {
   key: TemplateKey = (viewer.sender, id)
-  TemplateReply(key, error.found(database.state().templates.get(key)))
+  state = database.state()
+  TemplateReply(state, key, error.found(state.templates.get(key)))
 }

@@ -15,7 +15,13 @@ pub type Reason = Text
 pub data Signature { reviewer: Text, at: Moment }
 pub data Objection { by: Signature, reason: Reason }
 
-pub type Status = covered(approval_id: Text) | too_loose | pending | approved | returned(Objection)
+pub type Status =
+  | covered(approval_id: Text)
+  | too_loose
+  | pending
+  | approved
+  | returned(Objection)
+  | revoked(Objection)
 
 pub type Template {
   pub readonly wording: Wording,
@@ -34,6 +40,7 @@ pub Template is store.Row
 pub table Refusal | reason: Literal {
   not_pending     | "This template isn't waiting for review."
   already_signed  | "The second signature has to be another reviewer's."
+  not_approved    | "This template has no approval to revoke."
 }
 
 pub fn Template.new(take wording: Wording, category: Category, now: Moment) -> Template {
@@ -91,6 +98,11 @@ pub fn Template.send_back(edit self, take objection: Objection) {
   @status = :returned(objection)
 }
 
+pub fn Template.revoke(edit self, take objection: Objection) {
+  if @status is not :approved { fail Refusal.not_approved }
+  @status = :revoked(objection)
+}
+
 pub fn Template.objection(self) -> Objection? {
-  if @status is :returned(objection) { objection } else { none }
+  if @status is :returned(objection) | :revoked(objection) { objection } else { none }
 }
