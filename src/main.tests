@@ -1,6 +1,8 @@
 // These tests run the real server on a simulated network, disk and clock.
 import json
 import tasks
+import server/access_test { Customer }
+import server/request_search
 import server/scenarios {
   Reply, TestClient, anonymous, as_user, checkpoint, count_writes_containing, kill, start,
 }
@@ -398,4 +400,69 @@ test "a template that's submitted as its cover is revoked isn't left covered" {
     expect duka.client.get(path).text_at("status") is "pending" | "lapsed"
     expect approval_of("DUKA", saving) is none
   })
+}
+
+// ## Failures and generated requests
+
+test "whatever fails, an acknowledged decision is kept" {
+  with_server(() => {
+    duka = open_shop("DUKA")
+    (waiting, approved) = (duka.add(receipt), duka.add_approved(sale))
+    (approval, revocation) = simulate(() => {
+      tasks.all(() => approve("amina", waiting), () => revoke("otieno", approved))
+    })
+
+    // A call that was cut off has no status, so these match on how it ended.
+    if approval.end is :status(200) { expect approval_of("DUKA", paid) == waiting }
+    if revocation.end is :status(200) { expect approval_of("DUKA", saving) is none }
+  })
+}
+
+test "whatever fails, an acknowledged submission is kept, and a retry doesn't save it twice" {
+  with_server(() => {
+    var duka = open_shop("DUKA")
+    duka.client = duka.client.with_header("idempotency-key", "first")
+    reply = simulate(() => duka.submit(receipt))
+    retry = duka.submit(receipt)
+    expect retry.status() == 201
+    if reply.end is :status(201) { expect retry.body == reply.body }
+    expect duka.client.get(duka.templates()).int_at("templates.size") == 1
+  })
+}
+
+// A business with a template in each state, for the next two tests to start from.
+fn set_up_customer(name: Str) -> Customer {
+  shop = open_shop(name)
+  _ = shop.add_approved("{name}: {sale}")
+  _ = shop.add("{name}: {saving}")
+  _ = shop.add("{name}: \{text:160}")
+  _ = shop.add("{name} is waiting")
+  _ = approve("otieno", shop.add("{name} is half signed", "promotion"))
+  _ = send_back("amina", shop.add("{name} is returned"))
+  _ = revoke("amina", shop.add_approved("{name} is revoked"))
+  _ = approval_of(name, "{name}: {saving}")
+
+  template = "/senders/:sender/templates/:id"
+  Customer {
+    people: [shop.client],
+    staff: ["amina", "otieno", "smsc", "root"].map(person => staff(person)),
+    staff_only: [
+      "POST /senders",
+      "/senders/:sender/key",
+      "/queue",
+      "/check",
+      "{template}/approve",
+      "{template}/return",
+      "{template}/revoke",
+    ],
+  }
+}
+
+test "each route keeps businesses apart" {
+  set_time_limit(5m)
+  access_test.run(with_server, set_up_customer)
+}
+
+test "no sequence of requests breaks a rule" (seed: request_search.Seed) {
+  request_search.run(with_server, seed, set_up_customer)
 }
