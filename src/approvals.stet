@@ -48,8 +48,12 @@ fn oldest_match(state: State, sender: Str, category: Category, message: [Char]) 
 
 // Returns the id of the oldest approval that lets a new template skip review.
 pub fn for_template(state: State, sender: Str, new: Wording, category: Category) -> Text? {
+  // One message rules out nearly every approval, in far less time than a comparison takes.
+  sample = wording.filled(new.parts, free_text: 'a')
   for row in state.templates.all().under(sender) {
-    if row.value().vouches_for(new, category) { return row.key().1 }
+    template = row.value()
+    is_candidate = template.status is :approved and matching.matches(template.wording.parts, sample)
+    if is_candidate and template.vouches_for(new, category) { return row.key().1 }
   }
 
   none

@@ -59,3 +59,8 @@ test "every small template and message agree with the model" {
     }
   }
 }
+
+test "a template fits its own longest message" (first: Part, second: Part) {
+  message = wording.filled([first, second], free_text: each('a', '🙂'))
+  expect matches([first, second], message) and message.size == wording.max_length([first, second])
+}

@@ -1,5 +1,5 @@
 // How many SMS parts a template's longest message is sent in (3GPP TS 23.038 and 23.040).
-import ./wording { Part }
+import ./wording { Part, filled }
 
 const gsm_basic = "@£$¥èéùìòÇ\nØø\rÅåΔ_ΦΓΛΩΠΨΣΘΞÆæßÉ !\"#¤%&'()*+,-./0123456789:;<=>?"
   + "¡ABCDEFGHIJKLMNOPQRSTUVWXYZÄÖÑÜ§¿abcdefghijklmnopqrstuvwxyzäöñüà"
@@ -9,16 +9,9 @@ const gsm_escaped = "\u{c}^\{}\\[~]|€"
 // With every blank full of ordinary letters or digits.
 pub fn plain_parts(parts: [Part]) -> Int { count_parts(filled(parts, free_text: 'a')) }
 
-// With every blank full, and free text at its most costly.
+// With every blank full, and free text at its most costly. Any character of an amount, a date or a
+// code costs the same as a digit.
 pub fn max_parts(parts: [Part]) -> Int { count_parts(filled(parts, free_text: '🙂')) }
-
-// Any character of an amount, a date or a code costs the same as a digit.
-fn filled(parts: [Part], free_text: Char) -> List<Char> {
-  parts.flat_map(part => match part {
-    :fixed(c) => List.filled(1, Char(c))
-    :blank(blank) => List.filled(blank.max, if blank.kind is :text { free_text } else { '1' })
-  })
-}
 
 // One character from outside the GSM alphabet has the whole message sent in UTF-16.
 fn count_parts(message: [Char]) -> Int {

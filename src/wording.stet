@@ -135,3 +135,12 @@ pub fn max_length(parts: [Part]) -> Int {
 
   parts.sum(part => Int(part.max_length()))
 }
+
+// One of the template's longest messages, with this character all through its free text.
+pub fn filled(parts: [Part], free_text: Char) -> List<Char> {
+  parts.flat_map(part => match part {
+    :fixed(c) => List.filled(1, Char(c))
+    :blank(Blank { kind: :date, .. }) => "01/01/2000".char_list()
+    :blank(blank) => List.filled(blank.max, if blank.kind is :text { free_text } else { '1' })
+  })
+}
