@@ -57,6 +57,26 @@ pub spec fn Scan.is_completed_by(self, rest: [Char]) -> Bool {
   @next(rest[0]) is some(next) and next.is_completed_by(rest[1..])
 }
 
+// No word can be passed off as an amount or a date, no link or sentence as a code, and no new line
+// as free text.
+pub proof fn values_keep_to_their_alphabet(scan: Scan, value: [Char]) {
+  require scan.is_completed_by(value)
+  claim every c in value {
+    match scan {
+      :amount(_) => c is '0'..='9' | ',' | '.'
+      :date(_) => c is '0'..='9' | '/'
+      :code => c is '0'..='9' | 'A'..='Z' | 'a'..='z'
+      :text => not c.is_unsafe_to_print()
+    }
+  }
+
+  decreases value.size
+
+  if not value.is_empty() and scan.next(value[0]) is some(next) {
+    values_keep_to_their_alphabet(next, value[1..])
+  }
+}
+
 // ## Amounts, such as 0.50, 1500 or 1,500.75
 // An amount has no leading zeros, so it can't be a phone number such as 0712345678.
 
