@@ -63,9 +63,7 @@ pub fn advance(parts: [Part], places: [Place], c: Char) -> List<Place> {
   claim advances(parts, places, c, result)
 
   var reached = List<Place>()
-  for done, place in places {
-    invariant advances(parts, places[..done], c, reached)
-
+  for place in places {
     moves = place.moves(parts, c)
     prove every rest: Message {
       if rest.chars.first() == c {

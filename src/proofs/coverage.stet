@@ -33,10 +33,6 @@ proof fn implied_goal_holds(approved: [Part], new: [Part], hard: Goal, easy: Goa
   require hard.implies(easy), hard.holds(approved, new)
 
   claim easy.holds(approved, new)
-
-  prove every rest: Message { easy.holds_for(approved, new, rest.chars) } by {
-    apply_goal(approved, new, hard, rest)
-  }
 }
 
 proof fn try_shortest_and_longest(approved: [Part], new: [Part], goal: Goal) {
@@ -50,20 +46,7 @@ proof fn try_shortest_and_longest(approved: [Part], new: [Part], goal: Goal) {
     not goal.in_approved.is_empty()
   }
 
-  matching.only_the_end_accepts_nothing(new, goal.in_new)
-  prove every place in goal.in_approved {
-    place.accepts(approved, []) == (place == end_of(approved))
-  } by {
-    matching.only_the_end_accepts_nothing(approved, place)
-  }
-
-  apply_goal(approved, new, goal, Message { chars: [] })
-  if goal.in_new.next < new.size {
-    wording.longest_message_fits(new[goal.in_new.next..])
-    apply_goal(approved, new, goal, Message {
-      chars: wording.longest_message(new[goal.in_new.next..]),
-    })
-  }
+  if goal.in_new.next < new.size { wording.longest_message_fits(new[goal.in_new.next..]) }
 }
 
 // ## One character
@@ -133,21 +116,6 @@ proof fn only_free_text_is_hardened(parts: [Part], place: Place, rest: [Char]) {
 
   matching.moves_are_exact(parts, place, rest)
   matching.moves_are_exact(parts, place, hardened(rest))
-  prove hardened(rest)[1..] == rest[1..]
-}
-
-proof fn first_char_is_tried(parts: [Part], place: Place, chars: [Char], rest: [Char]) {
-  require not rest.is_empty(),
-    parts.size <= 1 << 48,
-    is_enough(parts, place, chars),
-    place.accepts(parts, rest)
-  claim if scan_at(parts, place) == :text {
-    not rest[0].is_unsafe_to_print()
-  } else {
-    chars.has(rest[0])
-  }
-
-  matching.moves_are_exact(parts, place, rest)
 }
 
 proof fn enough_is_tried(approved: [Part], new: [Part], goal: Goal, chars: [Char]) {
@@ -156,11 +124,9 @@ proof fn enough_is_tried(approved: [Part], new: [Part], goal: Goal, chars: [Char
     == (goal.holds_for(approved, new, [])
       and every c in chars { goal.holds_after(approved, new, c) })
 
-  apply_goal(approved, new, goal, Message { chars: [] })
   if goal.holds_for(approved, new, []) and every c in chars { goal.holds_after(approved, new, c) } {
     prove every rest: Message { goal.holds_for(approved, new, rest.chars) } by {
       if not rest.chars.is_empty() and goal.in_new.accepts(new, rest.chars) {
-        first_char_is_tried(new, goal.in_new, chars, rest.chars)
         if scan_at(new, goal.in_new) == :text {
           hardest_char_is_enough(approved, new, goal, rest.chars)
         }
@@ -178,9 +144,8 @@ proof fn hardest_char_is_enough(approved: [Part], new: [Part], goal: Goal, rest:
   claim goal.holds_for(approved, new, rest)
 
   only_free_text_is_hardened(new, goal.in_new, rest)
-  hard = Message { chars: hardened(rest) }
-  prove hard.chars.first() == replacement_char
-  prove goal.holds_for(approved, new, hard.chars)
+
+  // Whichever place took the hardest character takes the real one too.
   prove every place in goal.in_approved {
     if place.accepts(approved, hardened(rest)) { place.accepts(approved, rest) }
   } by {

@@ -51,14 +51,8 @@ proof fn ones_complete(scan: Scan, count: Int) {
 proof fn longest_value_is_allowed(part: Part) {
   claim part.allows(longest_value(part)) and longest_value(part).size == part.max_length()
 
-  if part is :blank(blank) {
-    if blank.kind is :date {
-      prove blank.kind.start().is_completed_by(longest_value(part)) by {
-        unfold blank.kind.start().is_completed_by(longest_value(part)) 11
-      }
-    } else {
-      ones_complete(blank.kind.start(), blank.max)
-    }
+  if part is :blank(blank) and blank.kind is not :date {
+    ones_complete(blank.kind.start(), blank.max)
   }
 }
 
@@ -70,7 +64,4 @@ pub proof fn longest_message_fits(parts: [Part]) {
   if parts.is_empty() { return }
   longest_value_is_allowed(parts[0])
   longest_message_fits(parts[1..])
-  cut = longest_value(parts[0]).size
-  prove parts[0].allows(longest_message(parts)[..cut])
-    and fits(parts[1..], longest_message(parts)[cut..])
 }
