@@ -5,6 +5,8 @@
 - **How loose is too loose, and may a reviewer overrule it?** SPEC.md gives no numbers, so those in README.md are ours. A template over them is stopped, and no reviewer can approve it.
 - **May a promotion skip review under an approval with one signature?** We say no, since that would get around the second signature.
 - **Who says that a template is a promotion?** The business does. A reviewer who disagrees returns it.
+- **May free text hold a link or a phone number?** It may, if it's short enough, since names such as "Jumia.co.ke" look the same. A reviewer should weigh that.
+- **Can an approval be taken back?** SPEC.md doesn't say. Any one reviewer can revoke it, or a mistake would pass messages forever.
 
 ## What must always hold
 1. A message passes only if it fits a template approved for its own sender: the fixed text matches exactly, and every blank obeys its type and length.
@@ -14,3 +16,17 @@
 5. No filled message is longer than the reviewer was told.
 6. What a reviewer signed never changes, and a decision that was acknowledged is never lost.
 7. No business sees another's templates, or submits one in its name.
+
+## Other rules
+- Coverage is decided once, at submission. A pending template stays in the queue even if one that covers it is approved later.
+- Coverage is tried before looseness, since a covered template adds no message to those that already pass.
+- If comparing two contrived templates takes too much work, the new one is treated as not covered.
+- If several approvals fit a message, the gateway is told of the oldest promotion, or else the oldest template.
+- One reviewer can return a promotion that another has signed. A return or a revocation is final, but the same wording may be submitted again.
+- A business sees the names of the reviewers who decided on its templates.
+- A character is a Unicode code point. Nothing is trimmed, normalized or matched without regard to case.
+- A template's longest message is at most 1,600 characters, a reason is at most 2,000, and a request's body is at most 64 KiB.
+- Fixed text may have line breaks, but no other control character, direction mark or U+FFFD.
+- A sender keeps at most 5,000 templates, whatever their status, and further ones get 409.
+- A sender ID is 1 to 15 ASCII letters, digits, spaces, dots, underscores or hyphens, and begins and ends with a letter or digit. Two can't differ only in case.
+- The messages that the gateway asks about are never saved or logged.

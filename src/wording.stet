@@ -74,7 +74,7 @@ pub fn Wording.parse(source: Str) -> Wording {
   Wording { source, parts }
 }
 
-// A reviewer has to be able to see what they sign.
+// Control characters and direction marks could show a reviewer something other than what's sent.
 fn parse_fixed(c: Char) -> Part {
   if c.is_unsafe_to_print() and c is not '\n' | '\r' { fail WordingError.unprintable }
   :fixed(FixedChar.of(c) else fail WordingError.unprintable)
