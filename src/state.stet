@@ -2,6 +2,7 @@
 import error
 import server/saved_state { Tx }
 import server/store
+import ./coverage
 import ./looseness
 import ./role { Role }
 import ./template { Category, Signature, Status, Template }
@@ -59,6 +60,14 @@ pub fn State.sender_with_key(self, key_hash: Str) -> Text? {
 }
 
 pub fn State.vouches_for(self, approval: TemplateKey, new: Wording, category: Category) -> Bool {
+  // The rules and the route both call this, so only this claim would notice a mistake in it.
+  claim if result {
+    @templates.row(approval) is some(template)
+      and template.status is :approved
+      and coverage.covers(template.wording.parts, new.parts)
+      and (category is :transactional or template.category is :promotion)
+  }
+
   @templates.get(approval) is some(template) and template.vouches_for(new, category)
 }
 
