@@ -87,6 +87,7 @@ A template is too loose if its uncontrolled characters:
 **Proved,** for every input, trusting the library that stores the rows:
 - The search behind `/check` finds an approval just when the message fits a template approved for that
   sender: the fixed text is exact, and each blank passes its type's check and is within its length.
+  If the message fits an approved promotion, a promotion is named. Within a category, the oldest is.
 - No route saves a template as covered unless every message that it can produce fits one approved for
   the same sender, and for a promotion, one approved as a promotion. When a comparison says "not
   covered", some message really doesn't fit.
@@ -101,6 +102,6 @@ A template is too loose if its uncontrolled characters:
 templates, and only a reviewer decides, in their own name.
 
 **Only tested:** reading a template's text, the exact forms of amounts and dates, measuring looseness,
-counting SMS parts, that a covered template is recognized as one, which of several approvals is named,
+counting SMS parts, that a covered template is recognized as one,
 signing in, who may see what, the JSON that goes in and out, and that nothing acknowledged is lost in
 a crash.

@@ -1,6 +1,6 @@
 // Searches of a sender's approved templates.
 import ./matching
-import ./state { State }
+import ./state { State, TemplateKey }
 import ./template { Category, Template }
 import ./wording { Wording, fits }
 
@@ -22,18 +22,32 @@ pub fn for_message(state: State, sender: Str, message: [Char]) -> Approval? {
     }
   }
 
+  // A promotion is never reported as something else.
+  claim every id: Text {
+    if approves(state, (sender, id), :promotion, message) { result?.category == :promotion }
+  }
+
+  claim every id: Text {
+    if result is some(approval) and approves(state, (sender, id), approval.category, message) {
+      approval.id <= id
+    }
+  }
+
   oldest_match(state, sender, :promotion, message)
     else oldest_match(state, sender, :transactional, message)
+}
+
+spec fn approves(state: State, key: TemplateKey, category: Category, message: [Char]) -> Bool {
+  state.templates.row(key) is some(template)
+    and template.status is :approved
+    and template.category == category
+    and fits(template.wording.parts, message)
 }
 
 fn oldest_match(state: State, sender: Str, category: Category, message: [Char]) -> Approval? {
   for row in state.templates.all().under(sender) {
     invariant every id: Text {
-      if state.templates.row((sender, id)) is some(template)
-          and template.status is :approved
-          and template.category == category {
-        _rest.rows_left().has((sender, id)) or not fits(template.wording.parts, message)
-      }
+      if approves(state, (sender, id), category, message) { _rest.rows_left().has((sender, id)) }
     }
 
     template = row.value()
