@@ -91,6 +91,8 @@ A template is too loose if its uncontrolled characters:
 - No route saves a template as covered unless every message that it can produce fits one approved for
   the same sender, and for a promotion, one approved as a promotion. When a comparison says "not
   covered", some message really doesn't fit.
+- The search for a cover finds the oldest one. It only passes over one if comparing the two templates
+  runs out of work.
 - An approved template has a signature, and an approved promotion has two reviewers' signatures.
 - A template that's measured as over a limit of looseness never becomes pending or approved.
 - No message is shorter than `min_length` or longer than `max_length`, and some message is that long.
@@ -102,6 +104,6 @@ A template is too loose if its uncontrolled characters:
 templates, and only a reviewer decides, in their own name.
 
 **Only tested:** reading a template's text, the exact forms of amounts and dates, measuring looseness,
-counting SMS parts, that a covered template is recognized as one,
+counting SMS parts, that a comparison has enough work to finish,
 signing in, who may see what, the JSON that goes in and out, and that nothing acknowledged is lost in
 a crash.

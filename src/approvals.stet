@@ -1,4 +1,5 @@
 // Searches of a sender's approved templates.
+import ./coverage
 import ./matching
 import ./state { State, TemplateKey }
 import ./template { Category, Template }
@@ -62,13 +63,40 @@ fn oldest_match(state: State, sender: Str, category: Category, message: [Char]) 
 
 // Returns the id of the oldest approval that lets a new template skip review.
 pub fn for_template(state: State, sender: Str, new: Wording, category: Category) -> Text? {
+  claim if result is some(found) { is_cover(state, (sender, found), new, category) }
+
+  // A cover is only passed over if the comparison with it ran out of work.
+  claim every id: Text {
+    if is_cover(state, (sender, id), new, category) and is_decided(state, (sender, id), new) {
+      result is some(found) and found <= id
+    }
+  }
+
   // One message rules out nearly every approval, in far less time than a comparison takes.
   sample = wording.filled(new.parts, free_text: 'a')
   for row in state.templates.all().under(sender) {
+    invariant every id: Text {
+      if is_cover(state, (sender, id), new, category) and is_decided(state, (sender, id), new) {
+        _rest.rows_left().has((sender, id))
+      }
+    }
+
     template = row.value()
     is_candidate = template.status is :approved and matching.matches(template.wording.parts, sample)
     if is_candidate and template.vouches_for(new, category) { return row.key().1 }
   }
 
   none
+}
+
+spec fn is_cover(state: State, key: TemplateKey, new: Wording, category: Category) -> Bool {
+  state.templates.row(key) is some(template)
+    and template.status is :approved
+    and (category is :transactional or template.category is :promotion)
+    and coverage.covers(template.wording.parts, new.parts)
+}
+
+spec fn is_decided(state: State, key: TemplateKey, new: Wording) -> Bool {
+  state.templates.row(key) is some(template)
+    and coverage.compare(template.wording.parts, new.parts) is not :undecided
 }

@@ -129,18 +129,29 @@ pub fn max_length(parts: [Part]) -> Int {
     lengths_add_up(parts, message.chars)
   }
 
-  claim fits(parts, longest_message(parts)) and longest_message(parts).size == result by {
-    longest_message_fits(parts)
+  claim fits(parts, longest_message(parts, 'a')) and longest_message(parts, 'a').size == result by {
+    longest_message_fits(parts, 'a')
   }
 
   parts.sum(part => Int(part.max_length()))
 }
 
+pub type FreeChar = Char where not it.is_unsafe_to_print()
+
 // One of the template's longest messages, with this character all through its free text.
-pub fn filled(parts: [Part], free_text: Char) -> List<Char> {
-  parts.flat_map(part => match part {
-    :fixed(c) => List.filled(1, Char(c))
-    :blank(Blank { kind: :date, .. }) => "01/01/2000".char_list()
+pub fn filled(parts: [Part], free_text: FreeChar) -> List<Char> {
+  claim result == longest_message(parts, free_text)
+  claim fits(parts, result) by { longest_message_fits(parts, free_text) }
+
+  parts.flat_map(part => part.filled(free_text))
+}
+
+fn Part.filled(self, free_text: FreeChar) -> List<Char> {
+  claim result == longest_value(self, free_text)
+
+  match self {
+    :fixed(c) => [c]
+    :blank(Blank { kind: :date, .. }) => ['0', '1', '/', '0', '1', '/', '2', '0', '0', '0']
     :blank(blank) => List.filled(blank.max, if blank.kind is :text { free_text } else { '1' })
-  })
+  }
 }

@@ -46,7 +46,7 @@ proof fn try_shortest_and_longest(approved: [Part], new: [Part], goal: Goal) {
     not goal.in_approved.is_empty()
   }
 
-  if goal.in_new.next < new.size { wording.longest_message_fits(new[goal.in_new.next..]) }
+  if goal.in_new.next < new.size { wording.longest_message_fits(new[goal.in_new.next..], 'a') }
 }
 
 // ## One character

@@ -19,49 +19,59 @@ spec fn is_within_lengths(parts: [Part], length: Int) -> Bool {
 
 // ## Every template has a message of its full length
 
-pub spec fn longest_message(parts: [Part]) -> [Char] {
+pub spec fn longest_message(parts: [Part], free_text: FreeChar) -> [Char] {
   decreases parts.size
 
-  if parts.is_empty() { [] } else { longest_value(parts[0]) + longest_message(parts[1..]) }
+  if parts.is_empty() { return [] }
+  longest_value(parts[0], free_text) + longest_message(parts[1..], free_text)
 }
 
-spec fn longest_value(part: Part) -> [Char] {
+pub spec fn longest_value(part: Part, free_text: FreeChar) -> [Char] {
   match part {
     :fixed(c) => [c]
     :blank(Blank { kind: :date, .. }) => ['0', '1', '/', '0', '1', '/', '2', '0', '0', '0']
-    :blank(blank) => ones(blank.max)
+    :blank(blank) => repeated(if blank.kind is :text { free_text } else { '1' }, blank.max)
   }
 }
 
-spec fn ones(count: Int) -> [Char] {
-  claim result.size == max(count, 0)
+spec fn repeated(c: Char, count: Int) -> [Char] {
+  claim result.size == max(count, 0) and every each in result { each == c }
 
-  if count <= 0 { [] } else { ['1'] + ones(count - 1) }
+  if count <= 0 { [] } else { [c] + repeated(c, count - 1) }
 }
 
 proof fn ones_complete(scan: Scan, count: Int) {
-  require scan is :code | :text | :amount(:first_group(_) | :ungrouped)
+  require scan is :code | :amount(:first_group(_) | :ungrouped)
     or (scan is :amount(:start) and count > 0)
-  claim scan.is_completed_by(ones(count))
+  claim scan.is_completed_by(repeated('1', count))
   decreases count
 
   if count > 0 and scan.next('1') is some(next) { ones_complete(next, count - 1) }
 }
 
-proof fn longest_value_is_allowed(part: Part) {
-  claim part.allows(longest_value(part)) and longest_value(part).size == part.max_length()
+proof fn free_text_completes(c: FreeChar, count: Int) {
+  claim Scan.text.is_completed_by(repeated(c, count))
+  decreases count
 
-  if part is :blank(blank) and blank.kind is not :date {
-    ones_complete(blank.kind.start(), blank.max)
+  if count > 0 { free_text_completes(c, count - 1) }
+}
+
+pub proof fn longest_value_is_allowed(part: Part, free_text: FreeChar) {
+  claim part.allows(longest_value(part, free_text))
+  claim longest_value(part, free_text).size == part.max_length()
+
+  if part is :blank(blank) {
+    if blank.kind is :amount | :code { ones_complete(blank.kind.start(), blank.max) }
+    free_text_completes(free_text, blank.max)
   }
 }
 
-pub proof fn longest_message_fits(parts: [Part]) {
-  claim fits(parts, longest_message(parts))
-  claim longest_message(parts).size == parts.sum(part => Int(part.max_length()))
+pub proof fn longest_message_fits(parts: [Part], free_text: FreeChar) {
+  claim fits(parts, longest_message(parts, free_text))
+  claim longest_message(parts, free_text).size == parts.sum(part => Int(part.max_length()))
   decreases parts.size
 
   if parts.is_empty() { return }
-  longest_value_is_allowed(parts[0])
-  longest_message_fits(parts[1..])
+  longest_value_is_allowed(parts[0], free_text)
+  longest_message_fits(parts[1..], free_text)
 }
