@@ -104,6 +104,6 @@ A template is too loose if its uncontrolled characters:
 templates, and only a reviewer decides, in their own name.
 
 **Only tested:** reading a template's text, the exact forms of amounts and dates, measuring looseness,
-counting SMS parts, that a comparison has enough work to finish,
+counting SMS parts, that templates of ordinary size (up to ten blanks) are compared within the limit on work,
 signing in, who may see what, the JSON that goes in and out, and that nothing acknowledged is lost in
 a crash.

@@ -38,8 +38,7 @@ pub fn compare(approved: [Part], new: [Part], max_work: Int = usual_max_work) ->
       invariant all_hold(approved, new, goals)
         == (others_hold and all_hold(approved, new, subgoals[..done]))
 
-      work += subgoal.in_approved.size
-        * (goal.in_approved.size + goals.sum(each => each.in_approved.size))
+      work += subgoal.in_approved.size * goal.in_approved.size + work_to_add(goals, subgoal)
       add_goal(approved, new, edit goals, subgoal)
     }
 
@@ -125,6 +124,13 @@ fn add_goal(approved: [Part], new: [Part], edit goals: List<Goal>, added: Goal) 
   if goals.any(goal => goal.implies(added)) { return }
   goals.retain(goal => not added.implies(goal))
   goals.push(added)
+}
+
+// Only goals that are at the same place in the new template have their other places compared.
+fn work_to_add(goals: [Goal], added: Goal) -> Int {
+  goals.sum(goal => {
+    if goal.in_new == added.in_new { 1 + goal.in_approved.size * added.in_approved.size } else { 1 }
+  })
 }
 
 fn Goal.implies(self, other: Goal) -> Bool {
