@@ -96,6 +96,7 @@ A template is too loose if its uncontrolled characters:
 - An approved template has a signature, and an approved promotion has two reviewers' signatures.
 - A template that's measured as over a limit of looseness never becomes pending or approved.
 - No message is shorter than `min_length` or longer than `max_length`, and some message is that long.
+- No message takes more than `max_sms_parts`, and some message takes that many.
 - No route rewords, relabels or removes a template, or approves one that was returned or revoked.
 - Amounts and dates hold only digits and their punctuation, codes only ASCII letters and digits, and
   free text no line break or control character.
@@ -104,6 +105,6 @@ A template is too loose if its uncontrolled characters:
 templates, and only a reviewer decides, in their own name.
 
 **Only tested:** reading a template's text, the exact forms of amounts and dates, measuring looseness,
-counting SMS parts, that templates of ordinary size (up to ten blanks) are compared within the limit on work,
+the GSM alphabet and the sizes of SMS parts, that templates of ordinary size (up to ten blanks) are compared within the limit on work,
 signing in, who may see what, the JSON that goes in and out, and that nothing acknowledged is lost in
 a crash.

@@ -5,7 +5,7 @@ import ./looseness
 import ./sms
 import ./state { State, TemplateKey }
 import ./template { Category, Objection, Signature, Status, Template }
-import ./wording { Part }
+import ./wording { Message, Part, fits }
 
 pub data TemplateReply {
   id: Text,
@@ -25,6 +25,11 @@ pub TemplateReply is Json
 pub type StatusName = covered | lapsed | too_loose | pending | approved | returned | revoked
 
 pub fn TemplateReply.new(state: State, key: TemplateKey, template: Template) -> TemplateReply {
+  claim result.text == template.wording.source and result.category == template.category
+  claim every message: Message {
+    if fits(template.wording.parts, message.chars) { result.analysis.bounds(message.chars) }
+  }
+
   (sender, id) = key
   TemplateReply {
     id,
@@ -64,6 +69,11 @@ pub data Analysis {
   uncontrolled_percent: Int,
   longest_uncontrolled_stretch: Int,
   problems: List<Problem>,
+}
+
+// Whether the message is within all that this analysis told the reviewer.
+spec fn Analysis.bounds(self, message: [Char]) -> Bool {
+  @min_length <= message.size <= @max_length and sms.parts_needed(message) <= @max_sms_parts
 }
 
 pub data Problem { code: Text, message: Text }

@@ -2,7 +2,16 @@ import ./wording { Wording }
 
 fn parts_for(message: Str) -> Int { count_parts(message.char_list()) }
 
-expect Set.of(gsm_basic.char_list()).size == 127  // The 128th is the escape.
+test "the alphabet is the standard's" {
+  // In the order of its table, without the escape.
+  basic = "@£$¥èéùìòÇ\nØø\rÅåΔ_ΦΓΛΩΠΨΣΘΞÆæßÉ !\"#¤%&'()*+,-./0123456789:;<=>?"
+    + "¡ABCDEFGHIJKLMNOPQRSTUVWXYZÄÖÑÜ§¿abcdefghijklmnopqrstuvwxyzäöñüà"
+  expect Set.of(basic.char_list()).size == 127
+
+  every_char = List.filled_by(0x110000, code => u32(code)).filter_map(code => Char.of(code))
+  expect every_char.filter(c => is_basic(c)) == basic.char_list().sorted()
+  expect every_char.filter(c => is_escaped(c)) == "\u{c}[\\]^\{|}~€".char_list()
+}
 
 test "a part holds fewer characters once there are several" {
   for (length, count) in [(160, 1), (161, 2), (306, 2), (307, 3)] {
@@ -18,6 +27,11 @@ test "a wide character counts twice, and isn't split" {
   expect parts_for("€".repeat(80)) == 1 and parts_for("€".repeat(81)) == 2
   expect parts_for("€".repeat(152)) == 2 and parts_for("€".repeat(153)) == 3
   expect parts_for("🙂".repeat(66)) == 2 and parts_for("🙂".repeat(67)) == 3
+}
+
+test "a lone message holds 70 units of UTF-16, in which an escaped character takes one" {
+  expect parts_for("🙂".repeat(35)) == 1 and parts_for("🙂".repeat(35) + "a") == 2
+  expect parts_for("ũ" + "€".repeat(69)) == 1 and parts_for("\u{ffff}".repeat(70)) == 1
 }
 
 test "only free text can cost more than plain letters" {
