@@ -94,6 +94,8 @@ A template is too loose if its uncontrolled characters:
 - The search for a cover finds the oldest one. It only passes over one if comparing the two templates
   runs out of work.
 - An approved template has a signature, and an approved promotion has two reviewers' signatures.
+- `uncontrolled_length` is exactly the most characters that a message can add to the fixed text, not
+  counting digits and `,` `.` `/`.
 - A template that's measured as over a limit of looseness never becomes pending or approved.
 - No message is shorter than `min_length` or longer than `max_length`, and some message is that long.
 - No message takes more than `max_sms_parts`, and some message takes that many.

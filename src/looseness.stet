@@ -2,8 +2,11 @@
 //
 // Free text is uncontrolled, and so is a code, since its letters can spell a word. Amounts and
 // dates have no letters.
+part proofs/looseness
+
 import unicode
-import ./wording { Part }
+import ./blank { values_keep_to_their_alphabet }
+import ./wording { Message, Part, fits }
 
 const max_uncontrolled = 80  // half of an SMS
 const max_stretch = 40
@@ -33,8 +36,29 @@ pub fn problems(parts: [Part]) -> List<Looseness> {
   found
 }
 
+// How many of a message's characters were its sender's choice, and could be part of a word. This
+// looks at the message and the fixed text, and never at the blanks.
+pub spec fn chosen(parts: [Part], message: [Char]) -> Int {
+  message.count(c => can_spell(c)) - parts.count(part => part is :fixed(c) and can_spell(c))
+}
+
+spec fn can_spell(c: Char) -> Bool { c is not '0'..='9' | ',' | '.' | '/' }
+
 // The most characters that the template's codes and free text can hold.
-pub fn uncontrolled(parts: [Part]) -> Int { parts.sum(part => uncontrolled_in(part)) }
+pub fn uncontrolled(parts: [Part]) -> Int {
+  claim every message: Message {
+    if fits(parts, message.chars) { chosen(parts, message.chars) <= result }
+  } by {
+    no_more_is_chosen(parts, message.chars)
+  }
+
+  claim fits(parts, wording.longest_message(parts, 'a'))
+      and chosen(parts, wording.longest_message(parts, 'a')) == result by {
+    all_can_be_chosen(parts)
+  }
+
+  parts.sum(part => uncontrolled_in(part))
+}
 
 fn uncontrolled_in(part: Part) -> Int {
   if part is :blank(blank) and blank.kind is :code | :text { blank.max } else { 0 }

@@ -27,7 +27,9 @@ pub type StatusName = covered | lapsed | too_loose | pending | approved | return
 pub fn TemplateReply.new(state: State, key: TemplateKey, template: Template) -> TemplateReply {
   claim result.text == template.wording.source and result.category == template.category
   claim every message: Message {
-    if fits(template.wording.parts, message.chars) { result.analysis.bounds(message.chars) }
+    if fits(template.wording.parts, message.chars) {
+      result.analysis.bounds(template.wording.parts, message.chars)
+    }
   }
 
   (sender, id) = key
@@ -72,8 +74,10 @@ pub data Analysis {
 }
 
 // Whether the message is within all that this analysis told the reviewer.
-spec fn Analysis.bounds(self, message: [Char]) -> Bool {
-  @min_length <= message.size <= @max_length and sms.parts_needed(message) <= @max_sms_parts
+spec fn Analysis.bounds(self, parts: [Part], message: [Char]) -> Bool {
+  @min_length <= message.size <= @max_length
+    and looseness.chosen(parts, message) <= @uncontrolled_length
+    and sms.parts_needed(message) <= @max_sms_parts
 }
 
 pub data Problem { code: Text, message: Text }

@@ -152,6 +152,15 @@ fn Part.filled(self, free_text: FreeChar) -> List<Char> {
   match self {
     :fixed(c) => [c]
     :blank(Blank { kind: :date, .. }) => ['0', '1', '/', '0', '1', '/', '2', '0', '0', '0']
-    :blank(blank) => List.filled(blank.max, if blank.kind is :text { free_text } else { '1' })
+    :blank(blank) => List.filled(blank.max, filler(blank.kind, free_text))
+  }
+}
+
+// A code gets letters, so that the message is also as uncontrolled as any.
+fn filler(kind: Kind, free_text: FreeChar) -> Char {
+  match kind {
+    :text => free_text
+    :code => 'A'
+    :amount | :date => '1'
   }
 }

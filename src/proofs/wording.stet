@@ -30,7 +30,7 @@ pub spec fn longest_value(part: Part, free_text: FreeChar) -> [Char] {
   match part {
     :fixed(c) => [c]
     :blank(Blank { kind: :date, .. }) => ['0', '1', '/', '0', '1', '/', '2', '0', '0', '0']
-    :blank(blank) => repeated(if blank.kind is :text { free_text } else { '1' }, blank.max)
+    :blank(blank) => repeated(filler(blank.kind, free_text), blank.max)
   }
 }
 
@@ -41,19 +41,19 @@ spec fn repeated(c: Char, count: Int) -> [Char] {
 }
 
 proof fn ones_complete(scan: Scan, count: Int) {
-  require scan is :code | :amount(:first_group(_) | :ungrouped)
-    or (scan is :amount(:start) and count > 0)
+  require scan is :amount(:first_group(_) | :ungrouped) or (scan is :amount(:start) and count > 0)
   claim scan.is_completed_by(repeated('1', count))
   decreases count
 
   if count > 0 and scan.next('1') is some(next) { ones_complete(next, count - 1) }
 }
 
-proof fn free_text_completes(c: FreeChar, count: Int) {
-  claim Scan.text.is_completed_by(repeated(c, count))
+proof fn letters_complete(scan: Scan, c: Char, count: Int) {
+  require scan is :code | :text, scan.next(c) is not none
+  claim scan.is_completed_by(repeated(c, count))
   decreases count
 
-  if count > 0 { free_text_completes(c, count - 1) }
+  if count > 0 { letters_complete(scan, c, count - 1) }
 }
 
 pub proof fn longest_value_is_allowed(part: Part, free_text: FreeChar) {
@@ -61,8 +61,10 @@ pub proof fn longest_value_is_allowed(part: Part, free_text: FreeChar) {
   claim longest_value(part, free_text).size == part.max_length()
 
   if part is :blank(blank) {
-    if blank.kind is :amount | :code { ones_complete(blank.kind.start(), blank.max) }
-    free_text_completes(free_text, blank.max)
+    if blank.kind is :amount { ones_complete(blank.kind.start(), blank.max) }
+    if blank.kind is :code | :text {
+      letters_complete(blank.kind.start(), filler(blank.kind, free_text), blank.max)
+    }
   }
 }
 
