@@ -95,7 +95,8 @@ A template is too loose if its uncontrolled characters:
   runs out of work.
 - An approved template has a signature, and an approved promotion has two reviewers' signatures.
 - `uncontrolled_length` is exactly the most characters that a message can add to the fixed text, not
-  counting digits and `,` `.` `/`.
+  counting digits and `,` `.` `/`. `longest_uncontrolled_stretch` is exactly the same for the runs of
+  blanks and fixed text in which any two fixed letters have a code or free text between them.
 - A template that's measured as over a limit of looseness never becomes pending or approved.
 - No message is shorter than `min_length` or longer than `max_length`, and some message is that long.
 - No message takes more than `max_sms_parts`, and some message takes that many.

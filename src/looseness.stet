@@ -64,14 +64,47 @@ fn uncontrolled_in(part: Part) -> Int {
   if part is :blank(blank) and blank.kind is :code | :text { blank.max } else { 0 }
 }
 
+// Whether these parts can be read as one phrase, since any two fixed letters among them have a code
+// or free text between them.
+spec fn is_unbroken(parts: [Part], from: Int, to: Int) -> Bool {
+  0 <= from <= to <= parts.size and every first in from..to {
+    every second in first + 1..to {
+      if is_fixed_letter(parts[first]) and is_fixed_letter(parts[second]) {
+        any between in first + 1..second { is_free(parts[between]) }
+      }
+    }
+  }
+}
+
+spec fn is_free(part: Part) -> Bool { part is :blank(blank) and blank.kind is :code | :text }
+
+// Whether no unbroken stretch of a message has more chosen characters than this.
+pub spec fn stretches_are_within(parts: [Part], limit: Int) -> Bool {
+  every from in 0..=parts.size {
+    every to in from..=parts.size {
+      every passage: Message {
+        if is_unbroken(parts, from, to) and fits(parts[from..to], passage.chars) {
+          chosen(parts[from..to], passage.chars) <= limit
+        }
+      }
+    }
+  }
+}
+
 // The most uncontrolled characters that can be read as one phrase. Splitting a blank in two, or
 // putting a space or a comma between the halves, doesn't make that any less.
 pub fn longest_stretch(parts: [Part]) -> Int {
   claim every part in parts { uncontrolled_in(part) <= result }
+  claim every limit: Int { stretches_are_within(parts, limit) == (result <= limit) } by {
+    longest_is_exact(parts, limit)
+  }
 
   var longest = 0, stretch = 0, letters_since_blank = 0
   for done, part in parts {
     invariant stretch >= 0 and every each in parts[..done] { uncontrolled_in(each) <= longest }
+    invariant longest == longest_before(parts, done)
+      and stretch == stretch_before(parts, done)
+      and letters_since_blank == letters_before(parts, done)
 
     if is_fixed_letter(part) {
       letters_since_blank += 1

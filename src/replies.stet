@@ -77,6 +77,7 @@ pub data Analysis {
 spec fn Analysis.bounds(self, parts: [Part], message: [Char]) -> Bool {
   @min_length <= message.size <= @max_length
     and looseness.chosen(parts, message) <= @uncontrolled_length
+    and looseness.stretches_are_within(parts, @longest_uncontrolled_stretch)
     and sms.parts_needed(message) <= @max_sms_parts
 }
 

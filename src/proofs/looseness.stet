@@ -41,3 +41,127 @@ proof fn all_can_be_chosen(parts: [Part]) {
 proof fn all_can_be_chosen_in(part: Part) {
   claim chosen([part], wording.longest_value(part, 'a')) == uncontrolled_in(part)
 }
+
+// ## Stretches
+// The next three are the variables of `longest_stretch`, once it has read `done` parts.
+
+spec fn letters_before(parts: [Part], done: Int) -> Int {
+  claim result >= 0
+  decreases done
+
+  if done <= 0 or done > parts.size or is_free(parts[done - 1]) { return 0 }
+  letters_before(parts, done - 1) + if is_fixed_letter(parts[done - 1]) { 1 } else { 0 }
+}
+
+spec fn stretch_before(parts: [Part], done: Int) -> Int {
+  claim result >= 0
+  decreases done
+
+  if done <= 0 or done > parts.size or ends_stretch(parts, done - 1) { return 0 }
+  stretch_before(parts, done - 1) + uncontrolled_in(parts[done - 1])
+}
+
+spec fn longest_before(parts: [Part], done: Int) -> Int {
+  claim result >= stretch_before(parts, done)
+  decreases done
+
+  if done <= 0 {
+    0
+  } else {
+    max(longest_before(parts, done - 1), stretch_before(parts, done))
+  }
+}
+
+spec fn ends_stretch(parts: [Part], at: Int) -> Bool {
+  0 <= at < parts.size and is_fixed_letter(parts[at]) and letters_before(parts, at) >= 1
+}
+
+// Whether there's a fixed letter at `at`, and no code or free text from there up to `done`.
+spec fn is_open_letter(parts: [Part], at: Int, done: Int) -> Bool {
+  0 <= at < done <= parts.size
+    and is_fixed_letter(parts[at])
+    and every later in at + 1..done { not is_free(parts[later]) }
+}
+
+proof fn open_letters_are_counted(parts: [Part], done: Int) {
+  require 0 <= done <= parts.size
+  claim (letters_before(parts, done) >= 1) == any at in 0..done { is_open_letter(parts, at, done) }
+  decreases done
+
+  if done > 0 { open_letters_are_counted(parts, done - 1) }
+}
+
+proof fn unbroken_is_within_stretch(parts: [Part], from: Int, to: Int) {
+  require is_unbroken(parts, from, to)
+  claim room(parts[from..to]) <= stretch_before(parts, to)
+  decreases to
+
+  if from == to { return }
+  unbroken_is_within_stretch(parts, from, to - 1)
+  if ends_stretch(parts, to - 1) {
+    open_letters_are_counted(parts, to - 1)
+    prove every at in from..to { not is_free(parts[at]) }
+    prove room(parts[from..to]) == 0
+  }
+}
+
+spec fn stretch_start(parts: [Part], done: Int) -> Int {
+  claim 0 <= result <= max(done, 0)
+  decreases done
+
+  if done <= 0 {
+    0
+  } else if ends_stretch(parts, done - 1) {
+    done
+  } else {
+    stretch_start(parts, done - 1)
+  }
+}
+
+proof fn stretch_is_unbroken(parts: [Part], done: Int) {
+  require 0 <= done <= parts.size
+  claim is_unbroken(parts, stretch_start(parts, done), done)
+  claim room(parts[stretch_start(parts, done)..done]) == stretch_before(parts, done)
+  decreases done
+
+  if done == 0 { return }
+  stretch_is_unbroken(parts, done - 1)
+  open_letters_are_counted(parts, done - 1)
+}
+
+proof fn longest_is_a_stretch(parts: [Part], done: Int) {
+  require 0 <= done
+  claim every to in 0..=done { stretch_before(parts, to) <= longest_before(parts, done) }
+  claim any to in 0..=done { stretch_before(parts, to) == longest_before(parts, done) }
+  decreases done
+
+  if done > 0 { longest_is_a_stretch(parts, done - 1) }
+}
+
+proof fn longest_is_exact(parts: [Part], limit: Int) {
+  claim stretches_are_within(parts, limit) == (longest_before(parts, parts.size) <= limit)
+
+  longest_is_a_stretch(parts, parts.size)
+  if stretches_are_within(parts, limit) {
+    prove every to in 0..=parts.size { stretch_before(parts, to) <= limit } by {
+      stretch_is_unbroken(parts, to)
+      stretch = parts[stretch_start(parts, to)..to]
+      all_can_be_chosen(stretch)
+      passage = Message { chars: wording.longest_message(stretch, 'a') }
+      prove chosen(stretch, passage.chars) <= limit
+    }
+  } else if longest_before(parts, parts.size) <= limit {
+    prove every from in 0..=parts.size {
+      every to in from..=parts.size {
+        every passage: Message {
+          if is_unbroken(parts, from, to) and fits(parts[from..to], passage.chars) {
+            chosen(parts[from..to], passage.chars) <= limit
+          }
+        }
+      }
+    } by {
+      unbroken_is_within_stretch(parts, from, to)
+      no_more_is_chosen(parts[from..to], passage.chars)
+    }
+  }
+}
