@@ -6,6 +6,7 @@
 - **May a promotion skip review under an approval with one signature?** We say no, since that would get around the second signature.
 - **Who says that a template is a promotion?** The business does. A reviewer who disagrees returns it.
 - **May free text hold a link or a phone number?** It may, if it's short enough, since names such as "Jumia.co.ke" look the same. A reviewer should weigh that.
+- **Should a very long amount count as loose?** We say no, since digits spell no words. So `{amount:12}` can hold a number such as 254712345678, and `{amount:160}` is left to a reviewer.
 - **Can an approval be taken back?** SPEC.md doesn't say. Any one reviewer can revoke it, or a mistake would pass messages forever.
 
 ## What must always hold

@@ -97,7 +97,9 @@ A template is too loose if its uncontrolled characters:
 - `uncontrolled_length` is exactly the most characters that a message can add to the fixed text, not
   counting digits and `,` `.` `/`. `longest_uncontrolled_stretch` is exactly the same for the runs of
   blanks and fixed text in which any two fixed letters have a code or free text between them.
-- A template that's measured as over a limit of looseness never becomes pending or approved.
+- A template is called too loose just when one of its messages breaks a limit, and then no route makes
+  it pending or approved. So no message of an approved template has 41 characters in a row that its
+  fixed text doesn't use, unless a digit or `,` `.` `/` is among them.
 - No message is shorter than `min_length` or longer than `max_length`, and some message is that long.
 - No message takes more than `max_sms_parts`, and some message takes that many.
 - No route rewords, relabels or removes a template, or approves one that was returned or revoked.
@@ -107,7 +109,7 @@ A template is too loose if its uncontrolled characters:
 **Checked on every write:** only an admin changes a sender, only its own business submits its
 templates, and only a reviewer decides, in their own name.
 
-**Only tested:** reading a template's text, the exact forms of amounts and dates, measuring looseness,
+**Only tested:** reading a template's text, the exact forms of amounts and dates, which characters count as letters,
 the GSM alphabet and the sizes of SMS parts, that templates of ordinary size (up to ten blanks) are compared within the limit on work,
 signing in, who may see what, the JSON that goes in and out, and that nothing acknowledged is lost in
 a crash.

@@ -28,6 +28,28 @@ pub fn problems(parts: [Part]) -> List<Looseness> {
       and longest_stretch(parts) <= 40
       and uncontrolled(parts) <= 3 * fixed_letters(parts))
 
+  // The same, in terms of the messages that would pass, and not of our measures.
+  claim result.is_empty()
+    == (stretches_are_within(parts, 40) and every message: Message {
+      if fits(parts, message.chars) {
+        chosen(parts, message.chars) <= min(80, 3 * fixed_letters(parts))
+      }
+    })
+
+  // The harm: no message that passes has a long passage that's nothing like what was reviewed.
+  claim every message: Message {
+    every from in 0..message.chars.size - 40 {
+      if result.is_empty() and fits(parts, message.chars) {
+        not is_foreign(parts, message.chars[from..from + 41])
+      }
+    }
+  } by {
+    if stretches_are_within(parts, 40) and fits(parts, message.chars) {
+      longest_is_exact(parts, 40)
+      foreign_passage_is_short(parts, 0, message.chars, from, from + 41)
+    }
+  }
+
   total = uncontrolled(parts)
   var found = List<Looseness>()
   if total > max_uncontrolled { found.push(:too_much_uncontrolled) }
@@ -40,6 +62,12 @@ pub fn problems(parts: [Part]) -> List<Looseness> {
 // looks at the message and the fixed text, and never at the blanks.
 pub spec fn chosen(parts: [Part], message: [Char]) -> Int {
   message.count(c => can_spell(c)) - parts.count(part => part is :fixed(c) and can_spell(c))
+}
+
+spec fn is_foreign(parts: [Part], passage: [Char]) -> Bool {
+  every c in passage {
+    can_spell(c) and not any part in parts { part is :fixed(fixed) and fixed == c }
+  }
 }
 
 spec fn can_spell(c: Char) -> Bool { c is not '0'..='9' | ',' | '.' | '/' }

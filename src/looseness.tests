@@ -43,3 +43,13 @@ test "padding isn't fixed text" {
   padding = each(" ", ".", "\n", "\u{200b}", "\u{3164}").repeat(100)
   expect problems_of(`{text:30}` + padding) == [:too_little_fixed_text]
 }
+
+test "of ASCII, just the letters are fixed letters" {
+  c = Char(u8(each(0..128)))
+  expect is_fixed_letter(:fixed(c)) == (c is 'a'..='z' | 'A'..='Z')
+}
+
+test "other scripts have letters too, but marks, symbols and blanks aren't any" {
+  expect fixed_letters(Wording.parse("ũΩж中م").parts) == 5
+  expect fixed_letters(Wording.parse("\u{303}€🙂\u{663}\u{a0}\u{115f}" + `{code:9}`).parts) == 0
+}

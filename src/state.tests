@@ -99,3 +99,15 @@ test "only a covered template skips review" {
   may_skip = sender == "DUKA" and id == "approved" and length == 6 and category is :transactional
   expect broken == if may_skip { none } else { "only a covered template skips review" }
 }
+
+// Only a generated template can be both loose and pending, since its module never makes one.
+type LooseButPending = Template
+  where it.status is :pending
+    and it.signatures.is_empty()
+    and not looseness.problems(it.wording.parts).is_empty()
+
+test "a loose template never reaches a reviewer" (template: LooseButPending) {
+  broken =
+    broken_rule(State {}, :business, "DUKA", state => state.templates.put(("DUKA", "1"), template))
+  expect broken == "a loose template never reaches a reviewer"
+}

@@ -165,3 +165,52 @@ proof fn longest_is_exact(parts: [Part], limit: Int) {
     }
   }
 }
+
+// ## Foreign passages
+
+// A foreign passage at the start of a message carries on the stretch that's before it.
+proof fn foreign_start_is_short(parts: [Part], done: Int, rest: [Char], to: Int) {
+  require 0 <= done <= parts.size, fits(parts[done..], rest)
+  require 0 <= to <= rest.size, is_foreign(parts, rest[..to])
+  claim stretch_before(parts, done) + to <= longest_before(parts, parts.size)
+  decreases parts.size - done
+
+  longest_is_a_stretch(parts, parts.size)
+  if to == 0 { return }
+  prove every cut in 0..=rest.size {
+    if parts[done].allows(rest[..cut]) and fits(parts[done + 1..], rest[cut..]) {
+      stretch_before(parts, done) + to <= longest_before(parts, parts.size)
+    }
+  } by {
+    only_free_parts_are_foreign(parts, done, rest[..cut], 0)
+    foreign_start_is_short(parts, done + 1, rest[cut..], max(to - cut, 0))
+  }
+}
+
+proof fn only_free_parts_are_foreign(parts: [Part], done: Int, value: [Char], at: Int) {
+  require 0 <= done < parts.size, parts[done].allows(value), 0 <= at < value.size
+  require is_foreign(parts, [value[at]])
+  claim stretch_before(parts, done) + value.size <= stretch_before(parts, done + 1)
+
+  if parts[done] is :blank(blank) { values_keep_to_their_alphabet(blank.kind.start(), value) }
+}
+
+proof fn foreign_passage_is_short(parts: [Part], done: Int, rest: [Char], from: Int, to: Int) {
+  require 0 <= done <= parts.size, fits(parts[done..], rest), 0 <= from < to <= rest.size
+  claim if is_foreign(parts, rest[from..to]) { to - from <= longest_before(parts, parts.size) }
+  decreases parts.size - done
+
+  if not is_foreign(parts, rest[from..to]) { return }
+  prove every cut in 0..=rest.size {
+    if parts[done].allows(rest[..cut]) and fits(parts[done + 1..], rest[cut..]) {
+      to - from <= longest_before(parts, parts.size)
+    }
+  } by {
+    if cut <= from {
+      foreign_passage_is_short(parts, done + 1, rest[cut..], from - cut, to - cut)
+    } else {
+      only_free_parts_are_foreign(parts, done, rest[..cut], from)
+      foreign_start_is_short(parts, done + 1, rest[cut..], max(to - cut, 0))
+    }
+  }
+}
