@@ -16,13 +16,14 @@
 4. A template that's loose enough to hide any message is never approved.
 5. No filled message is longer than the reviewer was told.
 6. What a reviewer signed never changes, and a decision that was acknowledged is never lost.
-7. No business sees another's templates, or submits one in its name.
+7. No business sees another's templates, learns anything of them from a reply, or submits one in its name.
 
 ## Other rules
 - Coverage is decided once, at submission. A pending template stays in the queue even if one that covers it is approved later.
 - Coverage is tried before looseness, since a covered template adds no message to those that already pass.
 - If comparing two contrived templates takes too much work, the new one is treated as not covered.
 - If several approvals fit a message, the gateway is told of the oldest promotion, or else the oldest template.
+- A sender's templates are always in the order of submission. Between senders, the queue goes by the machine's clock, even if that was set back.
 - One reviewer can return a promotion that another has signed. A return or a revocation is final, but the same wording may be submitted again.
 - A business sees the names of the reviewers who decided on its templates.
 - A character is a Unicode code point. Nothing is trimmed, normalized or matched without regard to case.

@@ -4,8 +4,10 @@ import tasks
 import server/access_test { Customer }
 import server/request_search
 import server/scenarios {
-  Reply, TestClient, anonymous, as_user, checkpoint, count_writes_containing, kill, start,
+  Reply, TestClient, anonymous, as_user, checkpoint, count_writes_containing, kill, move_clock,
+  start,
 }
+import server/two_worlds
 
 with scenarios
 
@@ -131,6 +133,21 @@ test "a sender's templates are listed in pages, newest first" {
     expect first.int_at("templates.size") == 2 and first.text_at("templates.0.text") == "Three"
     second = duka.client.get("{duka.templates()}?from={first.text_at("next")}")
     expect second.int_at("templates.size") == 1 and second.text_at("templates.0.text") == "One"
+  })
+}
+
+test "a sender's templates stay in order if the clock goes back, even across a restart" {
+  with_server(() => {
+    duka = open_shop("DUKA")
+    for text in ["One", "Two", "Three"] {
+      _ = duka.submit(text)
+      kill()
+      move_clock(-1h)
+      start([])
+    }
+
+    page = duka.client.get(duka.templates())
+    expect [0, 1, 2].map(n => page.text_at("templates.{n}.text")) == ["Three", "Two", "One"]
   })
 }
 
@@ -399,6 +416,72 @@ test "a template that's submitted as its cover is revoked isn't left covered" {
 
     expect duka.client.get(path).text_at("status") is "pending" | "lapsed"
     expect approval_of("DUKA", saving) is none
+  })
+}
+
+// ## Privacy
+
+// Does all that a business can, with wordings that DUKA also uses in the tests below.
+fn Shop.look_around(self, foreign: Reply) {
+  for text in [receipt, narrower_receipt, saving, `{text:160}`, `{name}`] {
+    _ = @submit(text)
+    _ = @submit(text, "promotion")
+  }
+
+  for path in [@templates(), "/senders/DUKA/templates"] {
+    _ = @client.get("{path}/{foreign.text_at("id")}")
+  }
+
+  var page = @client.get("{@templates()}?limit=3")
+  while page.contains(`"next"`) {
+    page = @client.get("{@templates()}?limit=3&from={page.text_at("next")}")
+  }
+}
+
+// These sort just before DUKA and just after it, so their rows are next to its own.
+fn open_neighbors() -> (Shop, Shop) { (open_shop("DUK"), open_shop("DUKA2")) }
+
+test "no business can tell that another has templates, or what became of them" {
+  set_time_limit(5m)
+  two_worlds.run(with_server, worlds => {
+    duka = open_shop("DUKA")
+    (before, after) = open_neighbors()
+    for rival in [before, after] { _ = rival.add_approved(sale) }
+
+    secret = worlds.secretly(
+      owner: duka.client,
+      outsiders: [before.client, after.client, anonymous()],
+      () => {
+        _ = duka.add_approved(receipt, "promotion")
+        _ = revoke("amina", duka.add_approved(sale))
+        _ = send_back("amina", duka.add(saving))
+        _ = duka.submit(`{text:160}`)
+        _ = duka.submit(saving, "promotion")
+        duka.submit(narrower_receipt)
+      },
+    )
+
+    for rival in [before, after] { rival.look_around(secret) }
+  })
+}
+
+test "no business can tell that another has used an idempotency key" {
+  two_worlds.run(with_server, worlds => {
+    var duka = open_shop("DUKA"), rival = open_shop("RIVAL")
+    duka.client = duka.client.with_header("idempotency-key", "first")
+    _ = worlds.secretly(owner: duka.client, outsiders: [rival.client], () => duka.submit(receipt))
+    rival.client = rival.client.with_header("idempotency-key", "first")
+    expect rival.submit(receipt).status() == 201
+  })
+}
+
+test "a new id tells nothing of another's templates, even if the clock goes back" {
+  two_worlds.run(with_server, worlds => {
+    (duka, rival) = (open_shop("DUKA"), open_shop("RIVAL"))
+    _ = rival.submit(sale)
+    _ = worlds.secretly(owner: duka.client, outsiders: [rival.client], () => duka.submit(receipt))
+    move_clock(-1h)
+    _ = rival.submit(receipt)
   })
 }
 

@@ -31,7 +31,7 @@ pub SenderIndexes is store.Indexes<Text, Sender> {
   }
 }
 
-// A template's sender, and then its id. Ids sort by the time of submission.
+// A template's sender, and then its id. A sender's ids sort in the order of submission.
 pub type TemplateKey = (Text, Text)
 
 pub data TemplateIndexes { queue: store.Index<Text> }
@@ -57,6 +57,11 @@ pub const database = saved_state.Database<State>.new()
 pub fn State.sender_with_key(self, key_hash: Str) -> Text? {
   (sender, _) = try @senders.find(it => it.key_hash, key_hash)
   sender
+}
+
+pub fn State.newest_id(self, sender: Str) -> Text? {
+  for row in @templates.all().under(sender).reversed() { return row.key().1 }
+  none
 }
 
 pub fn State.vouches_for(self, approval: TemplateKey, new: Wording, category: Category) -> Bool {

@@ -39,6 +39,15 @@ test "a sender has at most 5,000 templates" {
   expect (broken is none) == (count == 5000)
 }
 
+test "another sender's templates don't count toward that limit" {
+  var before = State {}
+  (other, template) = (each("DUK", "DUKA2"), submitted("Karibu"))
+  for id in 0..5000 { before.templates.put((other, "{id}"), copy template) }
+  broken =
+    broken_rule(before, :business, "DUKA", state => state.templates.put(("DUKA", "1"), template))
+  expect broken is none
+}
+
 fn by(reviewer: Str) -> Signature { Signature { reviewer, at: Moment.epoch() } }
 
 fn Template.signed(take self, reviewer: Str = "reviewer:amina") -> Template {

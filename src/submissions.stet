@@ -5,6 +5,7 @@ import server/http { Request, Response }
 import server/verbs { Verbs }
 import ./access { Business, Viewer }
 import ./approvals
+import ./ids
 import ./replies { Paging, TemplatePage, TemplateReply }
 import ./state { TemplateKey, database }
 import ./template { Category, Template }
@@ -31,7 +32,8 @@ fn submit(business: Business, request: Request, new: Submission) -> Response {
   )
 
   database.write(request, business.caller, (state, tx) => {
-    key: TemplateKey = (business.sender, tx.new_id())
+    new_id = ids.after(state.newest_id(business.sender), Clock.now(), ids.random_digits())
+    key: TemplateKey = (business.sender, new_id)
     template = match approval_id {
       some(id) if state.vouches_for((business.sender, id), wording, new.category) =>
         Template.covered(wording, new.category, tx.now, id)
