@@ -103,6 +103,10 @@ A template is too loose if its uncontrolled characters:
 - No message is shorter than `min_length` or longer than `max_length`, and some message is that long.
 - No message takes more than `max_sms_parts`, and some message takes that many.
 - No route rewords, relabels or removes a template, or approves one that was returned or revoked.
+- Only a sender's own business can submit under it, and only it and reviewers can read its templates.
+  No other sender's templates make any difference to the reply when it submits a template or asks for
+  one (a 404 included), or to any item in its list. That trusts signing in, and each handler to pass
+  on the sender that was admitted. It says nothing of how long a reply takes.
 - Amounts and dates hold only digits and their punctuation, codes only ASCII letters and digits, and
   free text no line break or control character.
 

@@ -77,6 +77,10 @@ pub Gateway is verbs.Caller<Text> {
 
 data SenderInPath { sender: Text }
 
+spec fn is_business(by: SignedIn<Text>, sender: Str) -> Bool {
+  by.role == Role.business.number and by.id == "business:" + sender
+}
+
 // Another business's sender gets 404, as if it didn't exist.
 fn permit_own_business(by: SignedIn<Text>, sender: Str) {
   permit(by.role == Role.business.number)
@@ -90,6 +94,9 @@ pub Business is verbs.Caller<Text> {
   checks = ["own business"]
 
   fn admit(take by: SignedIn<Text>, given: SenderInPath, edit _tx: NoDatabase) -> Business {
+    claim succeeds == is_business(old by, given.sender)
+    claim if succeeds { result.sender == given.sender }
+
     permit_own_business(by, given.sender)
     Business { caller: by, sender: given.sender }
   }
@@ -102,6 +109,9 @@ pub Viewer is verbs.Caller<Text> {
   checks = ["own business or reviewer"]
 
   fn admit(take by: SignedIn<Text>, given: SenderInPath, edit _tx: NoDatabase) -> Viewer {
+    claim succeeds == ((old by).role == Role.reviewer.number or is_business(old by, given.sender))
+    claim if succeeds { result.sender == given.sender }
+
     if by.role != Role.reviewer.number { permit_own_business(by, given.sender) }
     Viewer { sender: given.sender }
   }

@@ -63,7 +63,9 @@ fn oldest_match(state: State, sender: Str, category: Category, message: [Char]) 
 
 // Returns the id of the oldest approval that lets a new template skip review.
 pub fn for_template(state: State, sender: Str, new: Wording, category: Category) -> Text? {
-  claim if result is some(found) { is_cover(state, (sender, found), new, category) }
+  claim if result is some(found) {
+    is_cover(state, (sender, found), new, category) and is_decided(state, (sender, found), new)
+  }
 
   // A cover is only passed over if the comparison with it ran out of work.
   claim every id: Text {

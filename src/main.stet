@@ -8,6 +8,7 @@ import server/http
 import server/saved_state
 import ./access { StaffTokens }
 import ./gateway
+import ./privacy
 import ./reviews
 import ./senders
 import ./state { database }

@@ -1,4 +1,5 @@
 // How templates are shown to businesses and reviewers.
+import error
 import json { Json }
 import server/http
 import ./looseness
@@ -25,6 +26,7 @@ pub TemplateReply is Json
 pub type StatusName = covered | lapsed | too_loose | pending | approved | returned | revoked
 
 pub fn TemplateReply.new(state: State, key: TemplateKey, template: Template) -> TemplateReply {
+  claim result.sender == key.0 and result.id == key.1
   claim result.text == template.wording.source and result.category == template.category
   claim every message: Message {
     if fits(template.wording.parts, message.chars) {
@@ -105,3 +107,18 @@ pub Paging is http.Query
 
 pub data TemplatePage { templates: List<TemplateReply>, next: Text? }
 pub TemplatePage is Json
+
+pub fn template_of(state: State, sender: Str, id: Str) -> TemplateReply {
+  key: TemplateKey = (sender, id)
+  TemplateReply(state, key, error.found(state.templates.get(key)))
+}
+
+pub fn page_of(state: State, sender: Str, paging: Paging) -> TemplatePage {
+  // The replies are made afterward, since a proof can't follow them through `page`.
+  newest_first = state.templates.all().under(sender).reversed()
+  page = newest_first.page(paging.from, paging.limit, (key, template) => (key.1, template))
+  TemplatePage {
+    templates: page.items.map(((id, template)) => TemplateReply(state, (sender, id), template)),
+    next: page.next,
+  }
+}

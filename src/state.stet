@@ -60,6 +60,11 @@ pub fn State.sender_with_key(self, key_hash: Str) -> Text? {
 }
 
 pub fn State.newest_id(self, sender: Str) -> Text? {
+  claim if result is some(newest) { @templates.row((sender, newest)) is not none }
+  claim every id: Text {
+    if @templates.row((sender, id)) is not none { result is some(newest) and id <= newest }
+  }
+
   for row in @templates.all().under(sender).reversed() { return row.key().1 }
   none
 }

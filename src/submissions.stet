@@ -1,4 +1,5 @@
-// The routes by which a business submits templates and follows their review.
+// The routes by which a business submits templates and follows their review. privacy.stet covers
+// the functions that these handlers pass the State to, so a handler shouldn't read it itself.
 import error
 import json { Json }
 import server/http { Request, Response }
@@ -7,7 +8,7 @@ import ./access { Business, Viewer }
 import ./approvals
 import ./ids
 import ./replies { Paging, TemplatePage, TemplateReply }
-import ./state { TemplateKey, database }
+import ./state { State, TemplateKey, database }
 import ./template { Category, Template }
 import ./wording { Wording }
 
@@ -32,33 +33,30 @@ fn submit(business: Business, request: Request, new: Submission) -> Response {
   )
 
   database.write(request, business.caller, (state, tx) => {
-    new_id = ids.after(state.newest_id(business.sender), Clock.now(), ids.random_digits())
-    key: TemplateKey = (business.sender, new_id)
-    template = match approval_id {
-      some(id) if state.vouches_for((business.sender, id), wording, new.category) =>
-        Template.covered(wording, new.category, tx.now, id)
-      else => Template(wording, new.category, tx.now)
-    }
-
-    state.templates.insert(key, template)
-    http.json_of(201, TemplateReply(state, key, template))
+    parsed = NewTemplate { sender: business.sender, wording, category: new.category, approval_id }
+    http.json_of(201, save(edit state, parsed, tx.now, ids.draw()))
   })
+}
+
+// A well-formed submission, and the approval that was found to cover it.
+pub data NewTemplate { sender: Text, wording: Wording, category: Category, approval_id: Text? }
+
+pub fn save(edit state: State, new: NewTemplate, now: Moment, fresh_id: Str) -> TemplateReply {
+  key: TemplateKey = (new.sender, ids.after(state.newest_id(new.sender), fresh_id))
+  template = match new.approval_id {
+    some(id) if state.vouches_for((new.sender, id), new.wording, new.category) =>
+      Template.covered(new.wording, new.category, now, id)
+    else => Template(new.wording, new.category, now)
+  }
+
+  state.templates.insert(key, template)
+  TemplateReply(state, key, template)
 }
 
 fn list(viewer: Viewer, request: Request, paging: Paging) -> TemplatePage {
-  database.read(request, state => {
-    newest_first = state.templates.all().under(viewer.sender).reversed()
-    page = newest_first.page(
-      paging.from,
-      paging.limit,
-      (key, template) => TemplateReply(state, key, template),
-    )
-    TemplatePage { templates: page.items, next: page.next }
-  })
+  database.read(request, state => replies.page_of(state, viewer.sender, paging))
 }
 
 fn show(viewer: Viewer, id: Str) -> TemplateReply {
-  key: TemplateKey = (viewer.sender, id)
-  state = database.state()
-  TemplateReply(state, key, error.found(state.templates.get(key)))
+  replies.template_of(database.state(), viewer.sender, id)
 }
