@@ -91,14 +91,15 @@ pub fn for_template(state: State, sender: Str, new: Wording, category: Category)
   none
 }
 
-spec fn is_cover(state: State, key: TemplateKey, new: Wording, category: Category) -> Bool {
+pub spec fn is_cover(state: State, key: TemplateKey, new: Wording, category: Category) -> Bool {
   state.templates.row(key) is some(template)
     and template.status is :approved
     and (category is :transactional or template.category is :promotion)
     and coverage.covers(template.wording.parts, new.parts)
 }
 
-spec fn is_decided(state: State, key: TemplateKey, new: Wording) -> Bool {
+// Whether the comparison with this template ends within its limit on work.
+pub spec fn is_decided(state: State, key: TemplateKey, new: Wording) -> Bool {
   state.templates.row(key) is some(template)
     and coverage.compare(template.wording.parts, new.parts) is not :undecided
 }

@@ -1,11 +1,12 @@
 // These tests run the real server on a simulated network, disk and clock.
 import json
+import random
 import tasks
 import server/access_test { Customer }
 import server/request_search
 import server/scenarios {
   Reply, TestClient, anonymous, as_user, checkpoint, count_writes_containing, kill, move_clock,
-  start,
+  power_loss, start,
 }
 import server/two_worlds
 
@@ -548,4 +549,111 @@ test "each route keeps businesses apart" {
 
 test "no sequence of requests breaks a rule" (seed: request_search.Seed) {
   request_search.run(with_server, seed, set_up_customer)
+}
+
+// ## A model of the whole service
+
+// Each of these covers those before it, and has a message that they don't. The last is too loose.
+const codes: List<Text> = ["Code A", `Code {code:2}`, `Code {text:9}`, `Code {text:13}`]
+const code_messages: List<Text> = ["Code A", "Code AB", "Code A-B", "Code 13 characters"]
+
+type Verb = approve | send_back | revoke
+
+// `width` is the position of its text in `codes`, and `cover` is that of another entry.
+data Entry {
+  path: Text,
+  sender: Text,
+  width: Int,
+  is_promotion: Bool,
+  status: Text,
+  cover: Int?,
+  signers: List<Text> = [],
+}
+
+// Returns the position of the sender's oldest approval that's at least this wide.
+fn oldest_approval(entries: [Entry], sender: Str, width: Int, needs_promotion: Bool) -> Int? {
+  entries.find_where(entry => {
+    entry.sender == sender
+      and entry.status == "approved"
+      and entry.width >= width
+      and (entry.is_promotion or not needs_promotion)
+  })
+}
+
+fn submit_to_both(shop: Shop, edit entries: List<Entry>, width: Int, is_promotion: Bool) {
+  path = shop.add(codes[width], if is_promotion { "promotion" } else { "transactional" })
+  cover = oldest_approval(entries, shop.sender, width, is_promotion)
+  status = if cover is not none { "covered" } else if width == 3 { "too_loose" } else { "pending" }
+  entries.push(Entry { path, sender: shop.sender, width, is_promotion, status, cover })
+}
+
+fn decide_in_both(edit entry: Entry, verb: Verb, reviewer: Str) {
+  reply = match verb {
+    :approve => approve(reviewer, entry.path)
+    :send_back => send_back(reviewer, entry.path)
+    :revoke => revoke(reviewer, entry.path)
+  }
+
+  var expected = 200
+  match (verb, entry.status[..]) {
+    (:approve, "pending") if not entry.signers.has(reviewer) => {
+      entry.signers.push(reviewer)
+      if entry.signers.size == 2 or not entry.is_promotion { entry.status = "approved" }
+    }
+    (:send_back, "pending") => entry.status = "returned"
+    (:revoke, "approved") => entry.status = "revoked"
+    else => expected = 409
+  }
+
+  expect reply.status() == expected
+}
+
+fn expect_agreement(shop: Shop, entries: [Entry]) {
+  own = entries.filter(entry => entry.sender == shop.sender).reversed()
+  page = shop.client.get(shop.templates())
+  expect page.int_at("templates.size") == own.size
+  for at, entry in own {
+    expect entry.path.ends_with(page.text_at("templates.{at}.id"))
+    has_lapsed = entry.cover is some(cover) and entries[cover].status == "revoked"
+    expect page.text_at("templates.{at}.status") == if has_lapsed { "lapsed" } else { entry.status }
+    if entry.cover is some(cover) {
+      expect entries[cover].path.ends_with(page.text_at("templates.{at}.covered_by"))
+    }
+  }
+
+  for width, message in code_messages {
+    found = oldest_approval(entries, shop.sender, width, needs_promotion: true)
+      else oldest_approval(entries, shop.sender, width, needs_promotion: false)
+    expect approval_of(shop.sender, message) == found.map(at => entries[at].path)
+  }
+}
+
+test "the server agrees with a plain list of templates" (seed: u64) {
+  with_server(() => {
+    shops = [open_shop("DUKA"), open_shop("DUKA2")]
+    var entries = List<Entry>(), rng = random.new(seed)
+    for _ in 0..30 {
+      // Most steps are signatures of recent templates, or few promotions would be approved.
+      (step, reviewer) = (rng.below(20), ["amina", "otieno"][rng.below(2)])
+      recent = entries.size - 1 - rng.below(4)
+      if step < 4 or recent < 0 {
+        submit_to_both(shops[rng.below(4) / 3], edit entries, rng.below(4), rng.below(2) == 0)
+      } else if step == 4 {
+        power_loss()
+        start([])
+      } else {
+        verb: Verb = if step == 5 { :send_back } else if step < 9 { :revoke } else { :approve }
+        decide_in_both(edit entries[recent], verb, reviewer)
+      }
+
+      for shop in shops { expect_agreement(shop, entries) }
+    }
+
+    queue = staff("amina").get("/queue")
+    pending = entries.filter(entry => entry.status == "pending")
+    expect queue.int_at("templates.size") == pending.size
+    for at, entry in pending {
+      expect entry.path.ends_with(queue.text_at("templates.{at}.id"))
+    }
+  })
 }

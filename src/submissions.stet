@@ -42,6 +42,15 @@ fn submit(business: Business, request: Request, new: Submission) -> Response {
 pub data NewTemplate { sender: Text, wording: Wording, category: Category, approval_id: Text? }
 
 pub fn save(edit state: State, new: NewTemplate, now: Moment, fresh_id: Str) -> TemplateReply {
+  // The rules on the State would also be kept by saving another wording, or by ignoring the cover.
+  claim state.templates.row((new.sender, result.id)) is some(saved)
+    and saved.wording == new.wording
+    and saved.category == new.category
+    and (saved.status is :covered(_))
+      == (new.approval_id is some(id)
+        and approvals.is_cover(old state, (new.sender, id), new.wording, new.category)
+        and approvals.is_decided(old state, (new.sender, id), new.wording))
+
   key: TemplateKey = (new.sender, ids.after(state.newest_id(new.sender), fresh_id))
   template = match new.approval_id {
     some(id) if state.vouches_for((new.sender, id), new.wording, new.category) =>
