@@ -129,7 +129,6 @@ pub fn longest_stretch(parts: [Part]) -> Int {
 
   var longest = 0, stretch = 0, letters_since_blank = 0
   for done, part in parts {
-    invariant stretch >= 0 and every each in parts[..done] { uncontrolled_in(each) <= longest }
     invariant longest == longest_before(parts, done)
       and stretch == stretch_before(parts, done)
       and letters_since_blank == letters_before(parts, done)

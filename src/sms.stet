@@ -77,9 +77,7 @@ pub fn max_parts(parts: [Part]) -> Int {
     fits(parts, message.chars) and parts_needed(message.chars) == result
   }
 
-  costliest = filled(parts, free_text: emoji)
-  prove fits(parts, Message { chars: costliest }.chars)
-  count_parts(costliest)
+  count_parts(filled(parts, free_text: emoji))
 }
 
 fn count_parts(message: [Char]) -> Int {

@@ -98,11 +98,7 @@ proof fn unbroken_is_within_stretch(parts: [Part], from: Int, to: Int) {
 
   if from == to { return }
   unbroken_is_within_stretch(parts, from, to - 1)
-  if ends_stretch(parts, to - 1) {
-    open_letters_are_counted(parts, to - 1)
-    prove every at in from..to { not is_free(parts[at]) }
-    prove room(parts[from..to]) == 0
-  }
+  if ends_stretch(parts, to - 1) { open_letters_are_counted(parts, to - 1) }
 }
 
 spec fn stretch_start(parts: [Part], done: Int) -> Int {
@@ -145,10 +141,7 @@ proof fn longest_is_exact(parts: [Part], limit: Int) {
   if stretches_are_within(parts, limit) {
     prove every to in 0..=parts.size { stretch_before(parts, to) <= limit } by {
       stretch_is_unbroken(parts, to)
-      stretch = parts[stretch_start(parts, to)..to]
-      all_can_be_chosen(stretch)
-      passage = Message { chars: wording.longest_message(stretch, 'a') }
-      prove chosen(stretch, passage.chars) <= limit
+      all_can_be_chosen(parts[stretch_start(parts, to)..to])
     }
   } else if longest_before(parts, parts.size) <= limit {
     prove every from in 0..=parts.size {
@@ -175,14 +168,12 @@ proof fn foreign_start_is_short(parts: [Part], done: Int, rest: [Char], to: Int)
   claim stretch_before(parts, done) + to <= longest_before(parts, parts.size)
   decreases parts.size - done
 
-  longest_is_a_stretch(parts, parts.size)
   if to == 0 { return }
   prove every cut in 0..=rest.size {
     if parts[done].allows(rest[..cut]) and fits(parts[done + 1..], rest[cut..]) {
       stretch_before(parts, done) + to <= longest_before(parts, parts.size)
     }
   } by {
-    only_free_parts_are_foreign(parts, done, rest[..cut], 0)
     foreign_start_is_short(parts, done + 1, rest[cut..], max(to - cut, 0))
   }
 }

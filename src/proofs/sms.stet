@@ -27,7 +27,6 @@ proof fn no_more_units(ours: Encoding, theirs: Encoding, message: [Char], costly
   decreases costly.size
 
   if message.is_empty() or costly.is_empty() { return }
-  emoji_is_outside_gsm()
   if stands_for(costly[1..], message) {
     no_more_units(ours, theirs, message, costly[1..])
   } else {
@@ -39,8 +38,7 @@ spec fn scale(ours: Encoding, theirs: Encoding) -> Int {
   if ours == theirs { 1 } else { 2 }
 }
 
-proof fn emoji_is_outside_gsm() { claim not is_basic(emoji) and not is_escaped(emoji) }
-
+// A message whose current part is fuller than the costlier one's may need one part more.
 proof fn no_further_parts(
   ours: Encoding,
   theirs: Encoding,
@@ -57,7 +55,6 @@ proof fn no_further_parts(
   decreases costly.size
 
   if message.is_empty() or costly.is_empty() { return }
-  emoji_is_outside_gsm()
   their_next = used_after(theirs, their_used, costly[0])
   if stands_for(costly[1..], message) {
     no_further_parts(ours, theirs, message, costly[1..], our_used, their_next)
@@ -104,7 +101,6 @@ proof fn longest_stands_for_all(parts: [Part], message: [Char]) {
       wording.longest_message(parts[1..], emoji),
       message[cut..],
     )
-    prove message[..cut] + message[cut..] == message
   }
 }
 
@@ -116,18 +112,7 @@ proof fn longest_value_outweighs(part: Part, value: [Char]) {
   require part.allows(value)
   claim outweighs_each(wording.longest_value(part, emoji), value)
 
-  wording.longest_value_is_allowed(part, emoji)
-  if part is :blank(blank) {
-    values_keep_to_their_alphabet(blank.kind.start(), value)
-    if blank.kind is not :text {
-      prove every c in value { is_cheap(c) } by { plain_ascii_is_cheap(c) }
-    }
-  }
-}
-
-proof fn plain_ascii_is_cheap(c: Char) {
-  require c is '0'..='9' | 'A'..='Z' | 'a'..='z' | ',' | '.' | '/'
-  claim is_cheap(c)
+  if part is :blank(blank) { values_keep_to_their_alphabet(blank.kind.start(), value) }
 }
 
 proof fn stands_for_joined(costly: [Char], value: [Char], costly_rest: [Char], rest: [Char]) {
