@@ -26,13 +26,18 @@ pub TemplateReply is Json
 pub type StatusName = covered | lapsed | too_loose | pending | approved | returned | revoked
 
 pub fn TemplateReply.new(state: State, key: TemplateKey, template: Template) -> TemplateReply {
+  spec parts = template.wording.parts
   claim result.sender == key.0 and result.id == key.1
   claim result.text == template.wording.source and result.category == template.category
   claim every message: Message {
-    if fits(template.wording.parts, message.chars) {
-      result.analysis.bounds(template.wording.parts, message.chars)
-    }
+    if fits(parts, message.chars) { result.analysis.bounds(parts, message.chars) }
   }
+
+  // Those bounds would also be met by numbers that are too large.
+  claim result.analysis.max_length == wording.max_length(parts)
+    and result.analysis.max_sms_parts == sms.max_parts(parts)
+    and result.analysis.uncontrolled_length == looseness.uncontrolled(parts)
+    and result.analysis.longest_uncontrolled_stretch == looseness.longest_stretch(parts)
 
   (sender, id) = key
   TemplateReply {

@@ -7,6 +7,7 @@ import server/verbs { Verbs }
 import ./access { Business, Viewer }
 import ./approvals
 import ./ids
+import ./looseness
 import ./replies { Paging, TemplatePage, TemplateReply }
 import ./state { State, TemplateKey, database }
 import ./template { Category, Template }
@@ -46,6 +47,8 @@ pub fn save(edit state: State, new: NewTemplate, now: Moment, fresh_id: Str) -> 
   claim state.templates.row((new.sender, result.id)) is some(saved)
     and saved.wording == new.wording
     and saved.category == new.category
+    and (saved.status is :covered(_)
+      or (saved.status is :pending) == looseness.problems(new.wording.parts).is_empty())
     and (saved.status is :covered(_))
       == (new.approval_id is some(id)
         and approvals.is_cover(old state, (new.sender, id), new.wording, new.category)
