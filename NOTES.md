@@ -14,9 +14,10 @@
 2. A template skips review only when every message it can produce fits one approved for the same sender.
 3. Nothing is approved without a reviewer's signature, and no promotion without those of two different reviewers.
 4. A template that's loose enough to hide any message is never approved.
-5. No filled message is longer than the reviewer was told.
+5. No filled message is longer, or takes more SMS parts, than the reviewer was told.
 6. What a reviewer signed never changes, and a decision that was acknowledged is never lost.
 7. No business sees another's templates, learns anything of them from a reply, or submits one in its name.
+8. A message that fits an approved promotion is reported as a promotion.
 
 ## Other rules
 - Coverage is decided once, at submission. A pending template stays in the queue even if one that covers it is approved later.
@@ -26,6 +27,7 @@
 - A sender's templates are always in the order of submission. Between senders, the queue goes by the machine's clock, even if that was set back.
 - One reviewer can return a promotion that another has signed. A return or a revocation is final, but the same wording may be submitted again.
 - A business sees the names of the reviewers who decided on its templates.
+- A fixed letter is any visible Unicode letter, in any script.
 - A character is a Unicode code point. Nothing is trimmed, normalized or matched without regard to case.
 - A template's longest message is at most 1,600 characters, a reason is at most 2,000, and a request's body is at most 64 KiB.
 - Fixed text may have line breaks, but no other control character, direction mark or U+FFFD.

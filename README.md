@@ -87,33 +87,44 @@ A template is too loose if its uncontrolled characters:
 **Proved,** for every input, trusting the library that stores the rows:
 - The search behind `/check` finds an approval just when the message fits a template approved for that
   sender: the fixed text is exact, and each blank passes its type's check and is within its length.
-  If the message fits an approved promotion, a promotion is named. Within a category, the oldest is.
+  If the message fits an approved promotion, a promotion is named. Within a category, the first by id is.
 - No route saves a template as covered unless every message that it can produce fits one approved for
   the same sender, and for a promotion, one approved as a promotion. When a comparison says "not
   covered", some message really doesn't fit.
-- The search for a cover finds the oldest one. It only passes over one if comparing the two templates
-  runs out of work.
+- The search for a cover finds the first by id, and a submission uses it if it's still approved. One is
+  only passed over if comparing the two templates runs out of work.
 - An approved template has a signature, and an approved promotion has two reviewers' signatures.
 - `uncontrolled_length` is exactly the most characters that a message can add to the fixed text, not
-  counting digits and `,` `.` `/`. `longest_uncontrolled_stretch` is exactly the same for the runs of
-  blanks and fixed text in which any two fixed letters have a code or free text between them.
-- A template is called too loose just when one of its messages breaks a limit, and then no route makes
-  it pending or approved. So no message of an approved template has 41 characters in a row that its
-  fixed text doesn't use, unless a digit or `,` `.` `/` is among them.
+  counting digits and `,` `.` `/`. `longest_uncontrolled_stretch` is exactly the most that it can add
+  within one stretch, where any two fixed letters have a code or free text between them.
+- A template that isn't covered is stopped just when one of its messages breaks a limit of looseness,
+  and then no route makes it pending or approved. So no message that passes has 41 characters in a row
+  that its template's fixed text doesn't use, unless a digit or `,` `.` `/` is among them.
 - No message is shorter than `min_length` or longer than `max_length`, and some message is that long.
 - No message takes more than `max_sms_parts`, and some message takes that many.
 - No route rewords, relabels or removes a template, or approves one that was returned or revoked.
-- Only a sender's own business can submit under it, and only it and reviewers can read its templates.
-  No other sender's templates make any difference to the reply when it submits a template or asks for
-  one (a 404 included), or to any item in its list. That trusts signing in, and each handler to pass
-  on the sender that was admitted. It says nothing of how long a reply takes.
+- The checks on a sender's path admit just its own business, and for reading, reviewers too.
+- No other sender's templates make any difference to what a business's submission saves and shows, to
+  the reply when it asks for one template (a 404 included), or to the contents of an item in its list.
+  This stops at the handlers, which are trusted to pass on the sender that was admitted.
 - Amounts and dates hold only digits and their punctuation, codes only ASCII letters and digits, and
   free text no line break or control character.
 
 **Checked on every write:** only an admin changes a sender, only its own business submits its
-templates, and only a reviewer decides, in their own name.
+templates, only a reviewer decides, in their own name, and a sender has at most 5,000 templates.
 
-**Only tested:** reading a template's text, the exact forms of amounts and dates, which characters count as letters,
-the GSM alphabet and the sizes of SMS parts, that templates of ordinary size (up to ten blanks) are compared within the limit on work,
-signing in, who may see what, the JSON that goes in and out, and that nothing acknowledged is lost in
-a crash.
+**Only tested:**
+- Reading a template's text, and the exact forms of amounts and dates.
+- Which characters count as fixed letters, the GSM alphabet, and how much an SMS part holds. The proofs
+  above take those as given.
+- That comparing ordinary templates doesn't run out of work. They're drawn with up to ten blanks, where
+  amounts and codes take up to 15 characters and free text up to 40.
+- That a sender's ids sort in the order of submission, so that the first is the oldest.
+- That the rest of what a business is sent tells it nothing of another's templates: which items are on
+  which page, cursors and idempotency keys. Scenes are played with and without the other's templates,
+  and the replies compared. Another test shows that they don't count toward its 5,000.
+- Signing in, that each route has the right check, and the JSON that goes in and out. Generated
+  submissions, decisions and checks are compared with a plain list of templates.
+- That nothing acknowledged is lost in a crash.
+
+Nothing checks whether the time that a reply takes gives anything away.
