@@ -44,6 +44,13 @@ test "padding isn't fixed text" {
   expect problems_of(`{text:30}` + padding) == [:too_little_fixed_text]
 }
 
+test "two blanks with nothing to read around them are loose" {
+  // A hieroglyph that's blank, an apostrophe, an underline and a vowel sign on a space.
+  padding = each("\u{13441}", "\u{2bc}", "\u{640}", "\u{fe70}")
+  source = `{text:40}` + padding.repeat(2) + `{text:40}` + padding.repeat(25)
+  expect problems_of(source) == [:long_stretch, :too_little_fixed_text]
+}
+
 test "of ASCII, just the letters are fixed letters" {
   c = Char(u8(each(0..128)))
   expect is_fixed_letter(:fixed(c)) == (c is 'a'..='z' | 'A'..='Z')
