@@ -1,4 +1,4 @@
-import ./wording { Wording }
+import ./wording { FixedChar, Wording }
 
 fn problems_of(source: Str) -> List<Looseness> { problems(Wording.parse(source).parts) }
 
@@ -59,4 +59,36 @@ test "of ASCII, just the letters are fixed letters" {
 test "other scripts have letters too, but marks, symbols and blanks aren't any" {
   expect fixed_letters(Wording.parse("ũΩж中م").parts) == 5
   expect fixed_letters(Wording.parse("\u{303}€🙂\u{663}\u{a0}\u{115f}" + `{code:9}`).parts) == 0
+}
+
+// Whether a character, once it's taken apart, has any letter that could be read as a word's.
+fn says_something(c: Char) -> Bool {
+  // Only their names, FULL BLANK and HALF BLANK, say that these two are invisible.
+  if c is '\u{13441}' | '\u{13442}' { return false }
+  unicode.nfkd("{c}").chars.any(piece => {
+    unicode.category(piece).label is "Lu" | "Ll" | "Lt" | "Lo"
+      and not unicode.is_default_ignorable(piece)
+  })
+}
+
+test "no character that says nothing makes room for free text" {
+  (blank, words) = (Wording.parse(`{text:21}`).parts, Wording.parse("Your bank says that ").parts)
+  var missed = List<Char>()
+  for code in 0..0x110000 {
+    c = Char.of(u32(code)) else continue
+    padding: Part = :fixed(FixedChar.of(c) else continue)
+    if says_something(c) { continue }
+
+    is_caught = problems(blank + List.filled(7, padding)) == [:too_little_fixed_text]
+      and problems(words + blank + [padding, padding] + blank) == [:long_stretch]
+    if not is_caught { missed.push(c) }
+  }
+
+  expect missed.size == 0
+}
+
+test "a greeting makes room for a name, in any script" {
+  greeting =
+    each("Wĩ mwega", "Ngʼombe", "ሰላም", "مرحبا", "नमस्ते", "Привет", "您好吗", "안녕히", "𐒖𐒁𐒂")
+  expect problems_of(greeting + ` {text:9}`) == []
 }
