@@ -27,7 +27,7 @@
 - A sender's templates are always in the order of submission. Between senders, the queue goes by the machine's clock, even if that was set back.
 - One reviewer can return a promotion that another has signed. A return or a revocation is final, but the same wording may be submitted again.
 - A business sees the names of the reviewers who decided on its templates.
-- A fixed letter is any visible Unicode letter, in any script.
+- A fixed letter is any visible Unicode letter, in any script, but for modifier letters (such as ʼ and ー) and Arabic vowel signs on their own.
 - A character is a Unicode code point. Nothing is trimmed, normalized or matched without regard to case.
 - A template's longest message is at most 1,600 characters, a reason is at most 2,000, and a request's body is at most 64 KiB.
 - Fixed text may have line breaks, but no other control character, direction mark or U+FFFD.

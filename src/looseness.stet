@@ -150,5 +150,16 @@ fn fixed_letters(parts: [Part]) -> Int { parts.count(part => is_fixed_letter(par
 
 // Spaces, punctuation and invisible letters say nothing, so padding with them gains nothing.
 fn is_fixed_letter(part: Part) -> Bool {
-  part is :fixed(c) and unicode.is_letter(c) and not unicode.is_default_ignorable(c)
+  part is :fixed(c) and unicode.is_letter(c) and not is_letter_in_name_only(c)
+}
+
+fn is_letter_in_name_only(c: Char) -> Bool {
+  unicode.is_default_ignorable(c)
+    or unicode.category(c) is :modifier_letter  // Many look like apostrophes, commas or dashes.
+    or c is '\u{13441}' | '\u{13442}'           // blank hieroglyphs
+    or is_lone_arabic_sign(c)
+}
+
+fn is_lone_arabic_sign(c: Char) -> Bool {
+  c is '\u{fc5e}'..='\u{fc63}' | '\u{fcf2}'..='\u{fcf4}' | '\u{fe70}'..='\u{fe7f}'
 }
