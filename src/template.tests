@@ -37,3 +37,12 @@ test "a loose template can't be signed" {
   expect template.status == :too_loose
   expect template.sign(by("amina")) fails :not_pending
 }
+
+// A template's status is saved, so this is what an earlier release may have left in the queue.
+test "a pending template that has since been found loose can be returned, but not signed" {
+  wording = Wording.parse(`{text:40}` + "\u{13441}".repeat(27) + `{text:40}`)
+  category = each(Category.all)
+  var template = Template { wording, category, submitted_at: Moment.epoch(), status: :pending }
+  expect template.sign(by("amina")) fails Refusal
+  template.send_back(objection())
+}
