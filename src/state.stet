@@ -100,6 +100,18 @@ pub State is saved_state.Stored {
 
     tx.guard_rule("only a sender's business can submit its templates", by_own_business)
 
+    // A pending template may have been saved by a release that let more through.
+    approved_is_tight = templates.all_changes(before.templates, (_, _, now) => {
+      if now is some(template) and template.status is :approved {
+        looseness.problems(template.wording.parts).is_empty()
+      } else {
+        true
+      }
+    })
+
+    kept_approved_is_tight = tx.keeps_rule("a loose template is never approved", approved_is_tight)
+    proved require kept_approved_is_tight
+
     by_reviewer = templates.all_changes(before.templates, (_, was, now) => {
       if now is some(template) { is_decided_by_caller(was, template, tx) } else { true }
     })

@@ -120,3 +120,12 @@ test "a loose template never reaches a reviewer" (template: LooseButPending) {
     broken_rule(State {}, :business, "DUKA", state => state.templates.put(("DUKA", "1"), template))
   expect broken == "a loose template never reaches a reviewer"
 }
+
+type LooseButApproved = Template
+  where it.status is :approved and not looseness.problems(it.wording.parts).is_empty()
+
+test "a loose template is never approved" (template: LooseButApproved) {
+  broken =
+    broken_rule(State {}, :business, "DUKA", state => state.templates.put(("DUKA", "1"), template))
+  expect broken == "a loose template is never approved"
+}
