@@ -22,6 +22,7 @@
 ## Other rules
 - Coverage is decided once, at submission. A pending template stays in the queue even if one that covers it is approved later.
 - Coverage is tried before looseness, since a covered template adds no message to those that already pass.
+- Looseness is tested again at each signature. So a pending template that an earlier release let through gets 409 `too_loose`, and can only be returned. One that's already approved shows its `problems`, but passes messages until it's revoked.
 - If comparing two contrived templates takes too much work, the new one is treated as not covered.
 - If several approvals fit a message, the gateway is told of the oldest promotion, or else the oldest template.
 - A sender's templates are always in the order of submission. Between senders, the queue goes by the machine's clock, even if that was set back.

@@ -40,6 +40,7 @@ pub Template is store.Row
 pub table Refusal | reason: Literal {
   not_pending     | "This template isn't waiting for review."
   already_signed  | "The second signature has to be another reviewer's."
+  too_loose       | "This template is too loose to approve. Return it instead."
   not_approved    | "This template has no approval to revoke."
 }
 
@@ -76,7 +77,9 @@ pub fn Template.vouches_for(self, new: Wording, category: Category) -> Bool {
 
 pub fn Template.sign(edit self, take signature: Signature) {
   claim succeeds
-    == (old @status is :pending and not (old self).is_signed_by((old signature).reviewer))
+    == (old @status is :pending
+      and not (old self).is_signed_by((old signature).reviewer)
+      and looseness.problems((old self).wording.parts).is_empty())
   claim if succeeds { @signatures == old @signatures + [old signature] } else { self == old self }
   claim if succeeds {
     (@status is :approved) == (@category is :transactional or @signatures.size >= 2)
@@ -84,6 +87,10 @@ pub fn Template.sign(edit self, take signature: Signature) {
 
   if @status is not :pending { fail Refusal.not_pending }
   if @is_signed_by(signature.reviewer) { fail Refusal.already_signed }
+
+  // The limits may have been tightened since it was submitted.
+  if not looseness.problems(@wording.parts).is_empty() { fail Refusal.too_loose }
+
   @signatures.push(signature)
   if @signatures.size >= @category.signatures_needed { @status = :approved }
 }

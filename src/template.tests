@@ -43,6 +43,6 @@ test "a pending template that has since been found loose can be returned, but no
   wording = Wording.parse(`{text:40}` + "\u{13441}".repeat(27) + `{text:40}`)
   category = each(Category.all)
   var template = Template { wording, category, submitted_at: Moment.epoch(), status: :pending }
-  expect template.sign(by("amina")) fails Refusal
+  expect template.sign(by("amina")) fails :too_loose
   template.send_back(objection())
 }
