@@ -486,6 +486,15 @@ test "a new id tells nothing of another's templates, even if the clock goes back
   })
 }
 
+test "once the clock is set back a little, a template isn't given the time of another's" {
+  with_server(() => {
+    (duka, rival) = (open_shop("DUKA"), open_shop("RIVAL"))
+    theirs = duka.submit(receipt).text_at("submitted_at")
+    move_clock(-30s)
+    expect rival.submit(sale).text_at("submitted_at") < theirs
+  })
+}
+
 // ## Failures and generated requests
 
 test "whatever fails, an acknowledged decision is kept" {
