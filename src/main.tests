@@ -6,7 +6,7 @@ import server/access_test { Customer }
 import server/request_search
 import server/scenarios {
   Reply, TestClient, anonymous, as_user, checkpoint, count_writes_containing, kill, move_clock,
-  power_loss, start,
+  power_loss, start, wait,
 }
 import server/two_worlds
 
@@ -476,13 +476,22 @@ test "no business can tell that another has used an idempotency key" {
   })
 }
 
-test "a new id tells nothing of another's templates, even if the clock goes back" {
+// The store treats a step back of up to a minute differently from a larger one.
+test "no id or time tells of another's templates, however the clock is set" {
+  set_time_limit(5m)
+  step = each(-1h, -1m, -5s, 1h)
   two_worlds.run(with_server, worlds => {
     (duka, rival) = (open_shop("DUKA"), open_shop("RIVAL"))
-    _ = rival.submit(sale)
+    (approved, returned) = (rival.add(sale), rival.add(saving))
+    wait(10s)
     _ = worlds.secretly(owner: duka.client, outsiders: [rival.client], () => duka.submit(receipt))
-    move_clock(-1h)
+    move_clock(step)
+
     _ = rival.submit(receipt)
+    _ = approve("amina", approved)
+    _ = revoke("amina", approved)
+    _ = send_back("amina", returned)
+    _ = rival.client.get(rival.templates())
   })
 }
 
