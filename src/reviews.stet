@@ -7,6 +7,7 @@ import ./access { Reviewer }
 import ./replies { Paging, TemplatePage, TemplateReply }
 import ./state { TemplateKey, database }
 import ./template { Objection, Reason, Signature }
+import ./times
 
 pub fn add_routes(edit router: http.Router<Text>) {
   router.read("GET /queue", queue)
@@ -49,7 +50,7 @@ fn decide(reviewer: Reviewer, request: Request, key: TemplateKey, decision: Deci
     if decision is :revoke(_) { tx.allow_when_full() }
 
     var template = error.found(state.templates.get(key))
-    by = Signature { reviewer: tx.user_id, at: tx.now }
+    by = Signature { reviewer: tx.user_id, at: times.now() }
     match decision {
       :approve => template.sign(by)
       :send_back(reason) => template.send_back(Objection { by, reason })

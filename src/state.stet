@@ -6,6 +6,7 @@ import ./coverage
 import ./looseness
 import ./role { Role }
 import ./template { Category, Signature, Status, Template }
+import ./times
 import ./wording { Wording }
 
 // The name that a phone shows a message to be from.
@@ -179,11 +180,16 @@ fn is_next_status(was: Status?, now: Status?) -> Bool {
 
 fn is_decided_by_caller(was: Template?, now: Template, tx: Tx) -> Bool {
   earlier = was else return now.signatures.is_empty()
-  signature = Signature { reviewer: tx.user_id, at: tx.now }
   tx.role == Role.reviewer.number
     and if now.objection() is some(objection) {
-      objection.by == signature and now.signatures == earlier.signatures
+      is_callers(objection.by, tx) and now.signatures == earlier.signatures
     } else {
-      now.signatures == earlier.signatures + [signature]
+      now.signatures.last() is some(added)
+        and is_callers(added, tx)
+        and now.signatures == earlier.signatures + [added]
     }
+}
+
+fn is_callers(signature: Signature, tx: Tx) -> Bool {
+  signature.reviewer == tx.user_id and times.is_current(signature.at, tx.now)
 }

@@ -79,6 +79,13 @@ test "only a reviewer can decide, and only in their own name" {
   expect broken_by_saving(sale, sale.signed("reviewer:otieno").signed()) == rule
 }
 
+test "a signature can't be backdated or postdated by over a minute" {
+  (new, offset) = (submitted("Karibu"), each(-61s, -1m, 1m, 61s))
+  var signed = copy new
+  signed.sign(Signature { reviewer: "reviewer:amina", at: Moment.epoch() + offset })
+  expect (broken_by_saving(new, signed) is none) == (-1m <= offset <= 1m)
+}
+
 test "a template is never reworded, relabeled or removed" {
   (rule, new) = ("a template is never reworded, relabeled or removed", submitted("Karibu"))
   expect broken_by_saving(new, submitted("Kwaheri").signed()) == rule

@@ -11,6 +11,7 @@ import ./looseness
 import ./replies { Paging, TemplatePage, TemplateReply }
 import ./state { State, TemplateKey, database }
 import ./template { Category, Template }
+import ./times
 import ./wording { Wording }
 
 pub fn add_routes(edit router: http.Router<Text>) {
@@ -33,9 +34,9 @@ fn submit(business: Business, request: Request, new: Submission) -> Response {
     state => approvals.for_template(state, business.sender, wording, new.category),
   )
 
-  database.write(request, business.caller, (state, tx) => {
+  database.write(request, business.caller, (state, _) => {
     parsed = NewTemplate { sender: business.sender, wording, category: new.category, approval_id }
-    http.json_of(201, save(edit state, parsed, tx.now, ids.draw()))
+    http.json_of(201, save(edit state, parsed, times.now(), ids.draw()))
   })
 }
 
