@@ -207,6 +207,20 @@ test "the queue has what's waiting, from every sender, oldest first" {
   })
 }
 
+test "a business doesn't lose its turn in the queue after a fast clock is put right" {
+  with_server(() => {
+    (zuri, duka) = (open_shop("ZURI"), open_shop("DUKA"))
+    move_clock(24h)
+    _ = duka.add_approved(sale)
+    move_clock(-24h)
+
+    _ = duka.submit(receipt)
+    wait(1h)
+    _ = zuri.submit(receipt)
+    expect staff("amina").get("/queue").text_at("templates.0.sender") == "DUKA"
+  })
+}
+
 test "a promotion needs two different reviewers" {
   with_server(() => {
     path = open_shop("DUKA").add(sale, "promotion")
