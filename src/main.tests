@@ -221,6 +221,32 @@ test "a business doesn't lose its turn in the queue after a fast clock is put ri
   })
 }
 
+test "the queue's pages have each pending template once, by the time shown on it" (seed: u64) {
+  with_server(() => {
+    shops = [open_shop("ZURI"), open_shop("DUKA")]
+    var submitted = List<(Text, Text)>(), rng = random.new(seed)
+    for _ in 0..12 {
+      move_clock([-24h, -30s, 0s, 30s, 24h][rng.below(5)])
+      reply = shops[rng.below(2)].submit(receipt)
+      submitted.push((reply.text_at("submitted_at"), reply.text_at("id")))
+    }
+
+    var queued = List<(Text, Text)>(), cursor = ""
+    loop {
+      page = staff("amina").get("/queue?limit=5&from={cursor}")
+      for at in 0..page.int_at("templates.size") {
+        item = "templates.{at}"
+        queued.push((page.text_at("{item}.submitted_at"), page.text_at("{item}.id")))
+      }
+
+      if not page.contains(`"next"`) { break }
+      cursor = page.text_at("next")
+    }
+
+    expect queued == submitted.sorted()
+  })
+}
+
 test "a promotion needs two different reviewers" {
   with_server(() => {
     path = open_shop("DUKA").add(sale, "promotion")
