@@ -25,7 +25,7 @@
 - Looseness is tested again at each signature. So a pending template that an earlier release let through gets 409 `too_loose`, and can only be returned. One that's already approved shows its `problems`, but passes messages until it's revoked.
 - If comparing two contrived templates takes too much work, the new one is treated as not covered.
 - If several approvals fit a message, the gateway is told of the oldest promotion, or else the oldest template.
-- A sender's templates are always in the order of submission. Between senders, the queue goes by the machine's clock, even if that was set back.
+- A sender's own list is always in the order of submission. The queue goes by `submitted_at`, which is what the machine's clock said, even if that was wrong.
 - One reviewer can return a promotion that another has signed. A return or a revocation is final, but the same wording may be submitted again.
 - A business sees the names of the reviewers who decided on its templates.
 - A fixed letter is any visible Unicode letter, in any script, but for modifier letters (such as ʼ and ー) and Arabic vowel signs on their own.

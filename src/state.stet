@@ -35,11 +35,12 @@ pub SenderIndexes is store.Indexes<Text, Sender> {
 // A template's sender, and then its id. A sender's ids sort in the order of submission.
 pub type TemplateKey = (Text, Text)
 
-pub data TemplateIndexes { queue: store.Index<Text> }
+// An id only breaks ties, since a sender's ids stay ahead once a fast clock is put right.
+pub data TemplateIndexes { queue: store.Index<(Moment, Text)> }
 
 pub TemplateIndexes is store.Indexes<TemplateKey, Template> {
   fn add_keys(edit self, key: TemplateKey, template: Template) {
-    if template.status is :pending { @queue.add(key.1) }
+    if template.status is :pending { @queue.add((template.submitted_at, key.1)) }
   }
 }
 
