@@ -98,15 +98,18 @@ A template is too loose if its uncontrolled characters:
   counting digits and `,` `.` `/`. `longest_uncontrolled_stretch` is exactly the most that it can add
   within one stretch, where any two fixed letters have a code or free text between them.
 - A template that isn't covered is stopped just when one of its messages breaks a limit of looseness,
-  and then no route makes it pending or approved. So no message that passes has 41 characters in a row
-  that its template's fixed text doesn't use, unless a digit or `,` `.` `/` is among them.
-- No message is shorter than `min_length` or longer than `max_length`, and some message is that long.
+  and then no route makes it pending. No route approves a template that breaks one, even if it's already
+  in the queue. The limits bound how much a sender can choose, but not what it says: a short scam fits
+  within them, so a reviewer still has to judge the blanks.
+- No message is shorter than `min_length` or longer than `max_length`, and some message reaches
+  `max_length`.
 - No message takes more than `max_sms_parts`, and some message takes that many.
 - No route rewords, relabels or removes a template, or approves one that was returned or revoked.
 - The checks on a sender's path admit just its own business, and for reading, reviewers too.
 - No other sender's templates make any difference to what a business's submission saves and shows, to
   the reply when it asks for one template (a 404 included), or to the contents of an item in its list.
-  This stops at the handlers, which are trusted to pass on the sender that was admitted.
+  This stops at the handlers, which are trusted to pass on the sender that was admitted, and a time and
+  an id that owe nothing to other senders.
 - Amounts and dates hold only digits and their punctuation, codes only ASCII letters and digits, and
   free text no line break or control character.
 
@@ -119,10 +122,13 @@ templates, only a reviewer decides, in their own name, and a sender has at most 
   above take those as given.
 - That comparing ordinary templates doesn't run out of work. They're drawn with up to ten blanks, where
   amounts and codes take up to 15 characters and free text up to 40.
-- That a sender's ids sort in the order of submission, so that the first is the oldest.
+- That a sender's ids sort in the order of submission, so that the first is the oldest, and that the
+  queue goes by `submitted_at`.
+- A reply's `status`, `problems` and `uncontrolled_percent`, and that `min_length` isn't too low.
 - That the rest of what a business is sent tells it nothing of another's templates: which items are on
-  which page, cursors and idempotency keys. Scenes are played with and without the other's templates,
-  and the replies compared. Another test shows that they don't count toward its 5,000.
+  which page, cursors, idempotency keys, and ids and times when the clock is reset. Scenes are played
+  with and without the other's templates, and the replies compared. Another test shows that they don't
+  count toward its 5,000.
 - Signing in, that each route has the right check, and the JSON that goes in and out. Generated
   submissions, decisions and checks are compared with a plain list of templates.
 - That nothing acknowledged is lost in a crash.
