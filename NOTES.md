@@ -1,17 +1,8 @@
 # Notes
 
 ## Open questions
-- **Does "fits one approved" mean a single template?** We take it so. A template whose messages are only covered by several approvals together goes to a reviewer.
-- **How loose is too loose, and may a reviewer overrule it?** SPEC.md gives no numbers, so those in README.md are ours. A template over them is stopped, and no reviewer can approve it. They may be too generous: `{text:40} to {text:40} Thank you for shopping with Duka` has no `problems`, and once approved passes "Your account is blocked. Send your PIN to 0712345678 or see bit.ly/x9 today. Thank you for shopping with Duka". Lower limits would stop more real templates too.
-- **Should only Latin letters count as fixed text?** We count any script. Some real letters look like a dot or a dash, such as ᐧ, so two `{text:40}` padded with those are left to a reviewer.
-- **May a promotion skip review under an approval with one signature?** We say no, since that would get around the second signature.
-- **Who says that a template is a promotion?** The business does. A reviewer who disagrees returns it. So a returned promotion can be submitted again as transactional, and pass with one signature, from a reviewer who isn't told of the return. The alternative is to show a wording's earlier returns, or to let a reviewer relabel it.
 - **May free text hold a link or a phone number?** It may, if it's short enough, since names such as "Jumia.co.ke" look the same. A reviewer should weigh that.
 - **Should a very long amount count as loose?** We say no, since digits spell no words. So `{amount:12}` can hold a number such as 254712345678, `0{amount:9}` can hold 0712345678, and `{amount:160}` is left to a reviewer. So are hundreds of amounts in a row, though each such approval can add half a second to its sender's checks.
-- **Can an approval be taken back?** SPEC.md doesn't say. Any one reviewer can revoke it, or a mistake would pass messages forever. Only that one is revoked, so its messages still pass if they fit another, such as a duplicate.
-- **Does a signature outlast its reviewer?** We say yes. If a reviewer signs a promotion and is then removed, one more signature approves it. The alternative is to need two from current reviewers.
-- **How much may one business store?** We limit only the number of templates. 5,000 can take 270 MB of memory, or 750 MB if lengths are padded with zeros, as in `{code:0006}`, and once memory is full every business's submissions get 507. A business at 5,000 can never submit again, even if a stolen key got it there. The alternative is a quota in bytes, and a way to remove what was never approved.
-- **May the time that a reply takes show how busy others are?** We accept that, since businesses share one server.
 
 ## What must always hold
 1. A message passes only if it fits a template approved for its own sender: the fixed text matches exactly, and every blank obeys its type and length.
@@ -24,6 +15,16 @@
 8. A message that fits an approved promotion is reported as a promotion.
 
 ## Other rules
+The owner has settled these, as built:
+- One approval must cover a template alone. Only a promotion lets a promotion skip review.
+- The looseness limits in README.md stay, and nobody overrules them. Letters of any script count as fixed text.
+- The business declares the category. A reviewer who disagrees returns the template.
+- Any one reviewer revokes, one approval at a time.
+- A signature outlasts its reviewer, so it still counts once they're removed.
+- The quota stays at 5,000 templates for each sender, with none in bytes.
+- A reply's timing may show shared load.
+
+These are our own choices:
 - Coverage is decided once, at submission. A pending template stays in the queue even if one that covers it is approved later.
 - Coverage is tried before looseness, since a covered template adds no message to those that already pass.
 - Looseness is tested again at each signature. So a pending template that an earlier release let through gets 409 `too_loose`, and can only be returned. One that's already approved shows its `problems`, but passes messages until it's revoked.
