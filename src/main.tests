@@ -698,6 +698,7 @@ data Entry {
   status: Text,
   cover: Int?,
   signers: List<Text> = [],
+  objection_json: Text? = none,
 }
 
 // Returns the position of the sender's oldest approval that's at least this wide.
@@ -711,13 +712,16 @@ fn oldest_approval(entries: [Entry], sender: Str, width: Int, needs_promotion: B
 }
 
 fn submit_to_both(shop: Shop, edit entries: List<Entry>, width: Int, is_promotion: Bool) {
-  path = shop.add(codes[width], if is_promotion { "promotion" } else { "transactional" })
+  // Every other one is spelled differently, which leaves its wording the same.
+  text = codes[width].replace(":", [":", ":1-"][entries.size % 2])
+  path = shop.add(text, if is_promotion { "promotion" } else { "transactional" })
   cover = oldest_approval(entries, shop.sender, width, is_promotion)
   status = if cover is not none { "covered" } else if width == 3 { "too_loose" } else { "pending" }
   entries.push(Entry { path, sender: shop.sender, width, is_promotion, status, cover })
 }
 
-fn decide_in_both(edit entry: Entry, verb: Verb, reviewer: Str) {
+fn decide_in_both(edit entries: List<Entry>, at: Int, verb: Verb, reviewer: Str) {
+  edit entry = entries[at]
   reply = match verb {
     :approve => approve(reviewer, entry.path)
     :send_back => send_back(reviewer, entry.path)
@@ -736,6 +740,34 @@ fn decide_in_both(edit entry: Entry, verb: Verb, reviewer: Str) {
   }
 
   expect reply.status() == expected
+  if expected != 200 { return }
+
+  if verb is not :approve { entry.objection_json = reply.json_at("objection") }
+  expect_objections(entries, entries[at], reply.body)
+}
+
+// `shown` is the JSON that some reply has for this entry.
+fn expect_objections(entries: [Entry], entry: Entry, shown: Str) {
+  if entry.status != "pending" {
+    expect not shown.contains("earlier_objections")
+    return
+  }
+
+  expected = entries.reversed().filter(other => {
+    other.sender == entry.sender
+      and other.width == entry.width
+      and other.status is "returned" | "revoked"
+  })
+
+  template = json.parse(shown)
+  listed = template.at("earlier_objections").items().list()
+  expect listed.size == min(expected.size, 5)
+  for at, item in listed {
+    other = expected[at]
+    expect item.at("id").text() == id_in(other.path) and item.at("status").text() == other.status
+    expect (item.at("category").text() == "promotion") == other.is_promotion
+    expect other.objection_json == item.at("objection").json()
+  }
 }
 
 fn expect_agreement(shop: Shop, entries: [Entry]) {
@@ -744,6 +776,7 @@ fn expect_agreement(shop: Shop, entries: [Entry]) {
   expect page.int_at("templates.size") == own.size
   for at, entry in own {
     expect entry.path.ends_with(page.text_at("templates.{at}.id"))
+    expect_objections(entries, entry, page.json_at("templates.{at}"))
     has_lapsed = entry.cover is some(cover) and entries[cover].status == "revoked"
     expect page.text_at("templates.{at}.status") == if has_lapsed { "lapsed" } else { entry.status }
     if entry.cover is some(cover) {
@@ -755,6 +788,16 @@ fn expect_agreement(shop: Shop, entries: [Entry]) {
     found = oldest_approval(entries, shop.sender, width, needs_promotion: true)
       else oldest_approval(entries, shop.sender, width, needs_promotion: false)
     expect approval_of(shop.sender, message) == found.map(at => entries[at].path)
+  }
+}
+
+fn expect_queue(entries: [Entry]) {
+  queue = staff("amina").get("/queue")
+  pending = entries.filter(entry => entry.status == "pending")
+  expect queue.int_at("templates.size") == pending.size
+  for at, entry in pending {
+    expect entry.path.ends_with(queue.text_at("templates.{at}.id"))
+    expect_objections(entries, entry, queue.json_at("templates.{at}"))
   }
 }
 
@@ -773,17 +816,39 @@ test "the server agrees with a plain list of templates" (seed: u64) {
         start([])
       } else {
         verb: Verb = if step == 5 { :send_back } else if step < 9 { :revoke } else { :approve }
-        decide_in_both(edit entries[recent], verb, reviewer)
+        decide_in_both(edit entries, recent, verb, reviewer)
       }
 
       for shop in shops { expect_agreement(shop, entries) }
     }
 
-    queue = staff("amina").get("/queue")
-    pending = entries.filter(entry => entry.status == "pending")
-    expect queue.int_at("templates.size") == pending.size
-    for at, entry in pending {
-      expect entry.path.ends_with(queue.text_at("templates.{at}.id"))
+    expect_queue(entries)
+  })
+}
+
+// Above, an approval soon covers a wording's repeats. Here they all wait for review together.
+test "the server agrees with that list when a sender has many duplicates" (seed: u64) {
+  with_server(() => {
+    shops = [open_shop("DUKA"), open_shop("DUKA2")]
+    var entries = List<Entry>(), rng = random.new(seed)
+    for _ in 0..16 {
+      width = [0, 1, 1, 1, 1, 2][rng.below(6)]
+      submit_to_both(shops[rng.below(5) / 4], edit entries, width, rng.below(3) == 0)
+    }
+
+    for step in 1..=48 {
+      (at, reviewer) = (rng.below(entries.size), ["amina", "otieno"][rng.below(2)])
+      verb: Verb = match (entries[at].status[..], rng.below(4)) {
+        ("approved", _) => :revoke
+        (_, 0) => :send_back
+        else => :approve
+      }
+
+      decide_in_both(edit entries, at, verb, reviewer)
+      if step % 8 == 0 {
+        for shop in shops { expect_agreement(shop, entries) }
+        expect_queue(entries)
+      }
     }
   })
 }
