@@ -13,6 +13,7 @@
 6. What a reviewer signed never changes, and a decision that was acknowledged is never lost.
 7. No business sees another's templates, learns anything of them from a reply, or submits one in its name.
 8. A message that fits an approved promotion is reported as a promotion.
+9. A pending template shows an earlier objection just when its own sender has that wording returned or revoked.
 
 ## Other rules
 The owner has settled these, as built:

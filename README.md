@@ -72,6 +72,12 @@ signature, or `promotion`, which needs two.
 | `returned`, `revoked` | A reviewer refused it or took its approval back, as `objection` explains |
 | `lapsed` | The approval that covered it was revoked, so submit it again |
 
+A pending template also has `earlier_objections`: its own sender's templates of the same wording, in
+either category, that are now returned or revoked. It lists the five last submitted, newest first, each
+with its `id`, `category`, `status` and `objection`. The same wording means the same fixed text and
+blanks, so `{code:6}` equals `{code:1-6}`. Reworded text isn't recognized, even if just one character
+or length differs.
+
 A template's `analysis` has its messages' `min_length` and `max_length` in characters, and how many SMS
 parts the longest takes: `plain_sms_parts` if free text is ordinary letters, and `max_sms_parts` if
 it's emoji. Codes and free text are *uncontrolled*, since they can spell words. `uncontrolled_length`

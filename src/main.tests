@@ -565,6 +565,8 @@ test "no business can tell that another has templates, or what became of them" {
       owner: duka.client,
       outsiders: [before.client, after.client, anonymous()],
       () => {
+        _ = send_back("amina", duka.add(receipt))
+        _ = revoke("amina", duka.add_approved(narrower_receipt))
         _ = duka.add_approved(receipt, "promotion")
         _ = revoke("amina", duka.add_approved(sale))
         _ = send_back("amina", duka.add(saving))

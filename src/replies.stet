@@ -3,6 +3,7 @@ import error
 import json { Json }
 import server/http
 import ./looseness
+import ./objections { EarlierObjection }
 import ./sms
 import ./state { State, TemplateKey }
 import ./template { Category, Objection, Signature, Status, Template }
@@ -18,6 +19,7 @@ pub data TemplateReply {
   covered_by: Text?,
   signatures: List<Signature>,
   objection: Objection?,
+  earlier_objections: List<EarlierObjection>?,
   analysis: Analysis,
 }
 
@@ -50,6 +52,11 @@ pub fn TemplateReply.new(state: State, key: TemplateKey, template: Template) -> 
     covered_by: if template.status is :covered(approval_id) { approval_id } else { none },
     signatures: template.signatures,
     objection: template.objection(),
+    earlier_objections: if template.status is :pending {
+      objections.to_wording(state, sender, template.wording.parts)
+    } else {
+      none
+    },
     analysis: Analysis(template.wording.parts),
   }
 }

@@ -35,12 +35,19 @@ pub SenderIndexes is store.Indexes<Text, Sender> {
 // A template's sender, and then its id. A sender's ids sort in the order of submission.
 pub type TemplateKey = (Text, Text)
 
-// An id only breaks ties, since a sender's ids stay ahead once a fast clock is put right.
-pub data TemplateIndexes { queue: store.Index<(Moment, Text)> }
+pub data TemplateIndexes {
+  // An id only breaks ties, since a sender's ids stay ahead once a fast clock is put right.
+  queue: store.Index<(Moment, Text)>,
+  // What was returned or revoked, by its sender and its wording's fingerprint.
+  objected: store.Index<(Text, u64)>,
+}
 
 pub TemplateIndexes is store.Indexes<TemplateKey, Template> {
   fn add_keys(edit self, key: TemplateKey, template: Template) {
     if template.status is :pending { @queue.add((template.submitted_at, key.1)) }
+    if template.status is :returned(_) | :revoked(_) {
+      @objected.add((key.0, wording.fingerprint(template.wording.parts)))
+    }
   }
 }
 

@@ -1,6 +1,7 @@
 // A template's wording: how it's written, and which messages fit it.
 part proofs/wording
 
+import fnv
 import server/store
 import ./blank { Blank, Kind, Length, Scan, date_length }
 
@@ -101,6 +102,19 @@ fn parse_lengths(text: Str) -> (Length, Length)? {
 }
 
 fn parse_length(text: Str) -> Length? { Length.of(try text.to_u64()) }
+
+// A short key to look a wording up by. Different parts may share one, so compare what's found.
+pub fn fingerprint(parts: [Part]) -> u64 {
+  var bytes = List<u8>()
+  for part in parts {
+    match part {
+      :fixed(c) => bytes.put_be32(u32(Int(c)))
+      :blank(blank) => bytes.extend([0xff, u8(Int(blank.kind)), blank.min, blank.max])
+    }
+  }
+
+  fnv.hash_64(bytes)
+}
 
 // ## How long a message can be
 
