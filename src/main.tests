@@ -532,6 +532,53 @@ test "the objections shown are to the five last submitted, whenever they were ma
   })
 }
 
+// ## What a revocation leaves
+
+fn still_covered_by(reply: Reply) -> Text? {
+  expect reply.status() == 200
+  if reply.contains("still_covered_by") { reply.text_at("still_covered_by") } else { none }
+}
+
+// They're all submitted first, so that none skips review.
+fn Shop.add_all_approved(self, texts: [Str]) -> List<Text> {
+  paths = texts.map(text => @add(text))
+  for path in paths {
+    expect approve("amina", path).text_at("status") == "approved"
+  }
+
+  paths
+}
+
+const wider_code = `Your code is {code:8}.`
+
+test "a revocation names its sender's oldest approval that still passes all of its messages" {
+  with_server(() => {
+    duka = open_shop("DUKA")
+    _ = open_shop("SOKO").add_approved(your_code)
+    first = duka.add(your_code)
+    wider = duka.add(wider_code, "promotion")
+    duplicate = duka.add(your_code)
+    for path in [first, wider, duplicate] { _ = approve("amina", path) }
+    _ = approve("otieno", wider)
+
+    expect still_covered_by(revoke("amina", first)) == id_in(wider)
+    expect still_covered_by(staff("amina").get(first)) is none
+    expect still_covered_by(revoke("amina", wider)) is none
+    expect approval_of("DUKA", "Your code is 123456.") == duplicate
+    expect still_covered_by(revoke("amina", duplicate)) is none
+    expect approval_of("DUKA", "Your code is 123456.") is none
+  })
+}
+
+// Comparing the second of these with itself runs out of work.
+test "a revocation names a duplicate, however hard the two are to compare" {
+  text = each("Paid " + `{amount:160}`.repeat(9), `{amount:40}`.repeat(40))
+  with_server(() => {
+    paths = open_shop("DUKA").add_all_approved([text, text])
+    expect still_covered_by(revoke("amina", paths[0])) == id_in(paths[1])
+  })
+}
+
 // ## Privacy
 
 // Does all that a business can, with wordings that DUKA also uses in the tests below.
