@@ -579,6 +579,37 @@ test "a revocation names a duplicate, however hard the two are to compare" {
   })
 }
 
+test "when two approvals that cover each other are revoked at once, the later names a third" {
+  with_server(() => {
+    texts = [`Code {code:2-6}`, `Code {code:3}{code:3}`, `Code {code:9}`]
+    paths = open_shop("DUKA").add_all_approved(texts)
+    named = simulate(only: [], () => tasks.map_index(2, at => {
+      id = still_covered_by(revoke(["amina", "otieno"][at], paths[at]))
+      paths.find_where(path => id == id_in(path))
+    }))
+
+    expect named is [some(1), some(2)] | [some(2), some(0)]
+  })
+}
+
+test "a wider template that's approved just before a revocation is named" {
+  with_server(() => {
+    duka = open_shop("DUKA")
+    (narrow, wider) = (duka.add_approved(your_code), duka.add(wider_code))
+    (revocation, was_first) = simulate(only: [], () => {
+      tasks.all(
+        () => revoke("amina", narrow),
+        () => {
+          _ = approve("otieno", wider)
+          duka.client.get(narrow).text_at("status") == "approved"
+        },
+      )
+    })
+
+    if was_first { expect still_covered_by(revocation) == id_in(wider) }
+  })
+}
+
 // ## Privacy
 
 // Does all that a business can, with wordings that DUKA also uses in the tests below.
@@ -793,6 +824,10 @@ fn decide_in_both(edit entries: List<Entry>, at: Int, verb: Verb, reviewer: Str)
 
   if verb is not :approve { entry.objection_json = reply.json_at("objection") }
   expect_objections(entries, entries[at], reply.body)
+
+  left = oldest_approval(entries, entries[at].sender, entries[at].width, needs_promotion: false)
+  expect still_covered_by(reply)
+    == if verb is :revoke and left is some(cover) { id_in(entries[cover].path) } else { none }
 }
 
 // `shown` is the JSON that some reply has for this entry.
@@ -822,7 +857,7 @@ fn expect_objections(entries: [Entry], entry: Entry, shown: Str) {
 fn expect_agreement(shop: Shop, entries: [Entry]) {
   own = entries.filter(entry => entry.sender == shop.sender).reversed()
   page = shop.client.get(shop.templates())
-  expect page.int_at("templates.size") == own.size
+  expect page.int_at("templates.size") == own.size and still_covered_by(page) is none
   for at, entry in own {
     expect entry.path.ends_with(page.text_at("templates.{at}.id"))
     expect_objections(entries, entry, page.json_at("templates.{at}"))
