@@ -1,6 +1,7 @@
 # Notes
 
 ## Open questions
+- **How long may a revocation wait for `still_covered_by`?** The ticket lets one comparison run out of work, but a sender's contrived approvals could take minutes between them, and the revocation would then fail. So we stop comparing after 5 seconds, or if the server has no room for the work, and log that. The template is still revoked, and an approval of the same wording is still named, but a wider one may be passed over, and the reply doesn't say so. The alternative is a field that says that the search was cut short.
 - **May free text hold a link or a phone number?** It may, if it's short enough, since names such as "Jumia.co.ke" look the same. A reviewer should weigh that.
 - **Should a very long amount count as loose?** We say no, since digits spell no words. So `{amount:12}` can hold a number such as 254712345678, `0{amount:9}` can hold 0712345678, and `{amount:160}` is left to a reviewer. So are hundreds of amounts in a row, though each such approval can add half a second to its sender's checks.
 
@@ -14,6 +15,7 @@
 7. No business sees another's templates, learns anything of them from a reply, or submits one in its name.
 8. A message that fits an approved promotion is reported as a promotion.
 9. A pending template shows an earlier objection just when its own sender has that wording returned or revoked.
+10. `still_covered_by` only names an approved template of the same sender that every message of the revoked one fits, and is never missing while the same wording is still approved.
 
 ## Other rules
 The owner has settled these, as built:

@@ -78,6 +78,11 @@ with its `id`, `category`, `status` and `objection`. The same wording means the 
 blanks, so `{code:6}` equals `{code:1-6}`. Reworded text isn't recognized, even if just one character
 or length differs.
 
+A revocation takes back just one approval. Its reply has `still_covered_by` if that stops nothing: the id
+of the sender's oldest template, in either category, that's still approved and alone covers every message
+of the revoked one. An approval that passes only some of the messages isn't named. One that takes too
+much work to compare may be passed over (see NOTES.md), but never one of the same wording.
+
 A template's `analysis` has its messages' `min_length` and `max_length` in characters, and how many SMS
 parts the longest takes: `plain_sms_parts` if free text is ordinary letters, and `max_sms_parts` if
 it's emoji. Codes and free text are *uncontrolled*, since they can spell words. `uncontrolled_length`

@@ -610,6 +610,17 @@ test "a wider template that's approved just before a revocation is named" {
   })
 }
 
+test "whatever fails, a revocation's retry names the approval that was left" {
+  with_server(() => {
+    paths = open_shop("DUKA").add_all_approved([your_code, wider_code])
+    amina = staff("amina").with_header("idempotency-key", "first")
+    reply = simulate(() => amina.post("{paths[0]}/revoke", `{"reason":"Fraud"}`))
+    retry = amina.post("{paths[0]}/revoke", `{"reason":"Fraud"}`)
+    expect still_covered_by(retry) == id_in(paths[1])
+    if reply.end is :status(200) { expect retry.body == reply.body }
+  })
+}
+
 // ## Privacy
 
 // Does all that a business can, with wordings that DUKA also uses in the tests below.

@@ -17,6 +17,7 @@ pub data TemplateReply {
   submitted_at: Moment,
   status: StatusName,
   covered_by: Text?,
+  still_covered_by: Text? = none,  // only in the reply to a revocation
   signatures: List<Signature>,
   objection: Objection?,
   earlier_objections: List<EarlierObjection>?,

@@ -1,9 +1,12 @@
 // The reviewers' routes.
+import cores
 import error
 import json { Json }
+import tasks
 import server/http { Request, Response }
 import server/verbs { Verbs }
 import ./access { Reviewer }
+import ./remaining { Comparisons }
 import ./replies { Paging, TemplatePage, TemplateReply }
 import ./state { TemplateKey, database }
 import ./template { Objection, Reason, Signature }
@@ -38,28 +41,66 @@ fn send_back(reviewer: Reviewer, request: Request, sender: Str, id: Str, why: Wh
   decide(reviewer, request, (sender, id), :send_back(why.reason))
 }
 
+// A sender's contrived approvals could take minutes to compare, and mustn't prevent a revocation.
+const max_search_time = 5s
+
+data Search { known: Comparisons = Map(), has_given_up: Bool = false }
+
+// The status with which `decide` undoes a revocation whose search has to go on. It's never sent.
+const too_early = 425
+
 fn revoke(reviewer: Reviewer, request: Request, sender: Str, id: Str, why: Why) -> Response {
-  decide(reviewer, request, (sender, id), :revoke(why.reason))
+  key: TemplateKey = (sender, id)
+  deadline = Clock.monotonic() + max_search_time
+  var search = Search {}
+  loop {
+    response = decide(reviewer, request, key, :revoke(why.reason, copy search))
+    if response.status != too_early { return response }
+
+    state = database.state()
+    template = state.templates.get(key) else panic("templates are never removed")
+    more = tasks.limit_waits(deadline - Clock.monotonic(), () => {
+      cores.compute(() => remaining.compare_more(state, key, template.wording.parts, search.known))
+    })
+
+    if more is some(known) {
+      search.known = known
+    } else {
+      Log.line("gave up comparing a template that's being revoked with its sender's approvals")
+      search.has_given_up = true
+    }
+  }
 }
 
-type Decision = approve | send_back(Reason) | revoke(Reason)
+type Decision = approve | send_back(Reason) | revoke(Reason, Search)
 
 fn decide(reviewer: Reviewer, request: Request, key: TemplateKey, decision: Decision) -> Response {
   database.write(request, reviewer.caller, (state, tx) => {
     // A bad approval has to be stopped, even if the disk is nearly full.
-    if decision is :revoke(_) { tx.allow_when_full() }
+    if decision is :revoke(_, _) { tx.allow_when_full() }
 
     var template = error.found(state.templates.get(key))
     by = Signature { reviewer: tx.user_id, at: times.now() }
     match decision {
       :approve => template.sign(by)
       :send_back(reason) => template.send_back(Objection { by, reason })
-      :revoke(reason) => template.revoke(Objection { by, reason })
+      :revoke(reason, _) => template.revoke(Objection { by, reason })
     } catch refusal {
       fail error.conflict("{refusal.reason}", code: "{refusal}")
     }
 
     state.templates.put(key, template)
-    http.json_of(200, TemplateReply(state, key, template))
+    var reply = TemplateReply(state, key, template)
+    if decision is :revoke(_, search) {
+      cover = remaining.oldest(state, key, template.wording.parts, search.known)
+      if not cover.is_certain and not search.has_given_up {
+        tx.rollback()  // This lets the request write again.
+        return http.empty(too_early)
+      }
+
+      reply.still_covered_by = cover.id
+    }
+
+    http.json_of(200, reply)
   })
 }

@@ -7,7 +7,7 @@ import unix
 import web
 
 data Registered is Json { sender: Text, key: Text }
-data Template is Json { id: Text, status: Text }
+data Template is Json { id: Text, status: Text, sender: Text, still_covered_by: Text? }
 data Page is Json { templates: List<Template> }
 data Verdict is Json { passes: Bool }
 
@@ -37,14 +37,24 @@ fn client(take token: Text) -> web.Client {
   web.Client { site: web.site(url), auth: web.bearer_from_secret(token, url) }
 }
 
-fn submit(business: web.Client, text: Str) -> Template {
-  body = json.object().put("text", text).put("category", "transactional").finish()
-  business.post_json<Template>("/senders/DUKA/templates", body)
+fn register(sender: Str) -> Registered {
+  body = json.object().put("sender", sender).finish()
+  client(token_of("root")).post_json<Registered>("/senders", body)
 }
 
-fn approve(id: Str) {
-  _ = client(token_of("amina")).post_json<Template>("/senders/DUKA/templates/{id}/approve", `{}`)
+fn submit(business: Registered, text: Str) -> Template {
+  body = json.object().put("text", text).put("category", "transactional").finish()
+  client(business.key).post_json<Template>("/senders/{business.sender}/templates", body)
 }
+
+fn decide(template: Template, verb: Str, body: Str) -> Template {
+  client(token_of("amina")).post_json<Template>(
+    "/senders/{template.sender}/templates/{template.id}/{verb}",
+    body,
+  )
+}
+
+fn approve(template: Template) { _ = decide(template, "approve", `{}`) }
 
 fn passes(message: Str) -> Bool {
   body = json.object().put("sender", "DUKA").put("message", message).finish()
@@ -53,10 +63,23 @@ fn passes(message: Str) -> Bool {
 
 const receipt = `{code:10} Confirmed. KES {amount:12} sent to {text:30} on {date}. Till `
 
+// Comparing the first of these with all the rest would take longer than a request may.
+fn revoke_among_contrived_approvals(business: Registered) {
+  texts = List.filled_by(1600, n => {
+    `{amount:40}`.repeat(38) + "\{amount:{1 + n / 40}-40}\{amount:{1 + n % 40}-40}"
+  })
+
+  templates = tasks.map(texts, max_tasks: 10, text => submit(business, text))
+  duplicate = submit(business, texts[0])
+  _ = tasks.map(templates + [duplicate], max_tasks: 10, template => approve(template))
+  if decide(templates[0], "revoke", `{"reason":"No"}`).still_covered_by != duplicate.id {
+    panic("a revocation doesn't name a duplicate")
+  }
+}
+
 fn main() {
   var server = start()
-  key = client(token_of("root")).post_json<Registered>("/senders", `{"sender":"DUKA"}`).key
-  duka = client(key)
+  duka = register("DUKA")
 
   // The longest templates, of the kinds that cost most to store, to compare and to match.
   longest = [
@@ -66,17 +89,17 @@ fn main() {
   ]
 
   for (text, _) in longest {
-    approve(submit(duka, text).id)
+    approve(submit(duka, text))
     if submit(duka, text).status != "covered" { panic("a template doesn't cover itself") }
   }
 
   // Nearly as many approvals as a sender may have, which differ only at their ends.
   batches = tasks.map_index(10, batch => {
-    List.filled_by(499, n => submit(duka, "{receipt}{batch}-{n}").id)
+    List.filled_by(499, n => submit(duka, "{receipt}{batch}-{n}"))
   })
 
   _ = tasks.map_index(10, batch => {
-    for id in batches[batch] { approve(id) }
+    for template in batches[batch] { approve(template) }
   })
 
   _ = exec.stop(server, :kill, 0s)
@@ -87,9 +110,17 @@ fn main() {
 
   if passes("1".repeat(65_000)) { panic("an overlong message passes") }
   if submit(duka, "{receipt}9-498").status != "covered" { panic("a late approval isn't found") }
-  if duka.get_json<Page>("/senders/DUKA/templates?limit=100").templates.size != 100 {
+  if client(duka.key).get_json<Page>("/senders/DUKA/templates?limit=100").templates.size != 100 {
     panic("the page isn't full")
   }
+
+  wider = submit(duka, receipt + `9-{amount:3}`)
+  approve(wider)
+  if decide(batches[9][498], "revoke", `{"reason":"No"}`).still_covered_by != wider.id {
+    panic("a revocation doesn't name a late approval")
+  }
+
+  revoke_among_contrived_approvals(register("SOKO"))
 
   // On Windows, :term is a kill.
   stopped = exec.stop(server, :term, 10s)
