@@ -14,7 +14,9 @@ with scenarios
 
 fn token_of(name: Str) -> Text { "{name}-0123456789abcdef" }
 
-fn with_server(scene: fn()) {
+fn with_server(scene: fn()) { with_server_on([], scene) }
+
+fn with_server_on(files: [(Str, [u8])], scene: fn()) {
   reviewers = ["amina", "otieno", "wanjiru"].map(name => "{name}:{token_of(name)}").join(",")
   tokens = [
     "ADMIN_TOKENS=root:{token_of("root")}",
@@ -22,7 +24,7 @@ fn with_server(scene: fn()) {
     "GATEWAY_TOKENS=smsc:{token_of("smsc")}",
   ]
 
-  scenarios.run(main, settings: tokens, scene)
+  scenarios.run(main, settings: tokens, files: files, scene)
 }
 
 fn with_key(name: Str, key: Str) -> TestClient {
@@ -618,6 +620,55 @@ test "whatever fails, a revocation's retry names the approval that was left" {
     retry = amina.post("{paths[0]}/revoke", `{"reason":"Fraud"}`)
     expect still_covered_by(retry) == id_in(paths[1])
     if reply.end is :status(200) { expect retry.body == reply.body }
+  })
+}
+
+// ## A template's size
+
+test "a length that begins with a zero is refused" {
+  with_server(() => {
+    duka = open_shop("DUKA")
+    for length in ["06", "04-6", "4-06", "0".repeat(60_000) + "6"] {
+      reply = duka.submit(your_code.replace("6", length))
+      expect reply.status() == 400 and reply.text_at("error") == "bad_length"
+    }
+
+    expect duka.client.get(duka.templates()).int_at("templates.size") == 0
+    expect duka.submit(`Your code is {code:10}.`).status() == 201
+  })
+}
+
+test "a template of over 40 blanks is refused, even if an approval covers it" {
+  with_server(() => {
+    duka = open_shop("DUKA")
+    expect duka.submit(`{date} `.repeat(40)).status() == 201
+    _ = duka.add_approved(`{date} `.repeat(39) + `Code {code:2}`)
+    for text in [`{date} `.repeat(41), `{date} `.repeat(39) + `Code {code:1}{amount:1}`] {
+      reply = duka.submit(text)
+      expect reply.status() == 400 and reply.text_at("error") == "too_many_blanks"
+    }
+
+    expect duka.client.get(duka.templates()).int_at("templates.size") == 2
+  })
+}
+
+// A build from before those two limits wrote this. In it, DUKA has "{date} " 41 times approved,
+// then "Your code is {code:06}." pending, and then "Your code is {code:6}." returned.
+const old_data = embed "old_data/"
+
+test "templates from before the limits still open, can be decided on, and pass messages" {
+  names = old_data.map(((name, _)) => "data/{name}")
+  with_server_on(List.filled_by(names.size, at => (names[at][..], old_data[at].1[..])), () => {
+    page = staff("amina").get("/senders/DUKA/templates")
+    padded = "/senders/DUKA/templates/{page.text_at("templates.1.id")}"
+    dates = "/senders/DUKA/templates/{page.text_at("templates.2.id")}"
+    expect page.text_at("templates.1.text") == `Your code is {code:06}.`
+    expect page.text_at("templates.1.earlier_objections.0.id") == page.text_at("templates.0.id")
+
+    expect approve("amina", padded).text_at("status") == "approved"
+    expect approval_of("DUKA", "Your code is 123456.") == padded
+    expect approval_of("DUKA", "08/01/2027 ".repeat(41)) == dates
+    expect revoke("amina", dates).text_at("status") == "revoked"
   })
 }
 

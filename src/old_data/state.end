@@ -1,0 +1,2 @@
+
+2650214510 5209 10 2 1741
