@@ -53,6 +53,10 @@ pub table WordingError | reason: Literal {
 
 // Reads a template such as "Paid KES {amount:10} on {date}. Ref {code:8-10}".
 pub fn Wording.parse(source: Str) -> Wording {
+  // However it's written, a template takes little room, and has few blanks to match against.
+  claim if succeeds { result.source.size <= 7000 }
+  claim if succeeds { result.parts.count(part => part is not :fixed(_)) <= 40 }
+
   var parts = List<Part>(), rest = source
   while rest.chars.first() is some(c) {
     if rest.starts_with(`{{`) or rest.starts_with(`}}`) {

@@ -71,3 +71,16 @@ test "any text is read or refused" (source: Text) {
   wording = Wording.parse(source) catch _ { return }
   expect wording.source == source
 }
+
+test "repeating any piece of a template doesn't make a large one that's accepted" {
+  source = `🙂 {{{code:10-20}{date}}} {amount:3}0{text:1}`.char_list().map(c => "{c}")
+  pieces = source + [`{{`, `{date}`, `{amount:4}`, `{code:1} `, `{text:1}{date}`]
+  padding = pieces[each(0..pieces.size)].repeat(each(41, 400, 8000))
+  for at in 0..=source.size {
+    wording = Wording.parse(source[..at].join("") + padding + source[at..].join("")) catch _ {
+      continue
+    }
+
+    expect wording.source.size <= 7000 and wording.parts.count(part => part is :blank(_)) <= 40
+  }
+}
