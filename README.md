@@ -59,9 +59,10 @@ code and a `message`. To retry a submission safely, send an `Idempotency-Key` he
 | `{code:6}` | ASCII letters and digits |
 | `{text:20}` | Anything but line breaks, control characters and direction marks |
 
-`:6` means 1 to 6 characters, `:4-6` means 4 to 6, and the most is 160. All else is fixed text, where
-`{{` and `}}` stand for braces. The `category` is `transactional`, which needs one reviewer's
-signature, or `promotion`, which needs two.
+`:6` means 1 to 6 characters, `:4-6` means 4 to 6, and the most is 160. A length that begins with a zero
+gets 400 `bad_length`, and a template of over 40 blanks gets 400 `too_many_blanks`, even if an approval
+covers it. All else is fixed text, where `{{` and `}}` stand for braces. The `category` is
+`transactional`, which needs one reviewer's signature, or `promotion`, which needs two.
 
 | `status` | Meaning |
 |-|-|

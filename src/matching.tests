@@ -44,9 +44,10 @@ test "a blank may hold the fixed text that follows it" {
 }
 
 test "blanks that could end anywhere don't take long" {
-  template = `{text:16}`.repeat(99) + "!"
-  expect not passes(template, "a".repeat(800))
-  expect passes(template, "a".repeat(800) + "!")
+  // A template that was saved before the limit on blanks may have this many.
+  parts = List.filled(99, Wording.parse(`{text:16}`).parts[0]) + Wording.parse("!").parts
+  expect not matches(parts, "a".repeat(800).char_list())
+  expect matches(parts, ("a".repeat(800) + "!").char_list())
 }
 
 test "every small template and message agree with the model" {

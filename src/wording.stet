@@ -8,6 +8,9 @@ import ./blank { Blank, Kind, Length, Scan, date_length }
 // About ten SMS parts.
 pub const max_message_length = 1600
 
+// This isn't a rule of the type, since templates that were saved before it may have more.
+const max_blanks = 40
+
 // What a decoder leaves in place of bytes that it couldn't read. Fixed text never has it, which
 // coverage.stet relies on.
 pub const replacement_char: Char = '\u{fffd}'
@@ -47,8 +50,9 @@ pub table WordingError | reason: Literal {
   stray_brace          | `has a brace with no partner (write {{ or }} for a brace in fixed text)`
   unprintable          | "has a control character, a direction mark or U+FFFD"
   unknown_kind         | "has a blank that isn't an amount, a date, a code or text"
-  bad_length           | `has a blank that needs a length from 1 to 160, as in {text:20} or {code:4-6}`
+  bad_length           | `has a blank that needs a length from 1 to 160, with no leading zero, as in {text:20} or {code:4-6}`
   date_with_length     | `has a date with a length (write {date})`
+  too_many_blanks      | "has over 40 blanks"
 }
 
 // Reads a template such as "Paid KES {amount:10} on {date}. Ref {code:8-10}".
@@ -59,6 +63,9 @@ pub fn Wording.parse(source: Str) -> Wording {
 
   var parts = List<Part>(), rest = source
   while rest.chars.first() is some(c) {
+    invariant source.size - rest.size
+      <= 4 * parts.size + 12 * parts.count(part => part is :blank(_))
+
     if rest.starts_with(`{{`) or rest.starts_with(`}}`) {
       parts.push(parse_fixed(c))
       rest = rest[2..]
@@ -76,6 +83,7 @@ pub fn Wording.parse(source: Str) -> Wording {
 
   if parts.is_empty() { fail WordingError.empty }
   if max_length(parts) > max_message_length { fail WordingError.too_long }
+  if parts.count(part => part is :blank(_)) > max_blanks { fail WordingError.too_many_blanks }
   Wording { source, parts }
 }
 
@@ -86,6 +94,8 @@ fn parse_fixed(c: Char) -> Part {
 }
 
 fn parse_blank(inside: Str) -> Blank {
+  claim if succeeds { inside.size <= "amount:160-160".size }
+
   (name, lengths) = inside.cut(':')
   kind = Kind.from_name(name) else fail WordingError.unknown_kind
   if kind is :date {
@@ -105,7 +115,11 @@ fn parse_lengths(text: Str) -> (Length, Length)? {
   if min <= max { (min, max) } else { none }
 }
 
-fn parse_length(text: Str) -> Length? { Length.of(try text.to_u64()) }
+fn parse_length(text: Str) -> Length? {
+  claim if result is not none { text.size <= 3 } by { one_decimal(text.bytes) }
+
+  if text.starts_with("0") { none } else { Length.of(try text.to_u64()) }
+}
 
 // A short key to look a wording up by. Different parts may share one, so compare what's found.
 pub fn fingerprint(parts: [Part]) -> u64 {

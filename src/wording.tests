@@ -45,6 +45,15 @@ test "the limit is on the longest message, in characters" {
   expect Wording.parse(`{text:160}`.repeat(10) + "a") fails :too_long
 }
 
+test "blanks of every kind count toward the 40, and any other fault is reported first" {
+  forty = `{amount:4}{date}{code:4}{text:4}{{}}`.repeat(10)
+  expect Wording.parse(forty) succeeds
+  expect Wording.parse(forty + `{code:1}`) fails :too_many_blanks
+  expect Wording.parse(forty + `{code:1}{code:01}`) fails :bad_length
+  expect Wording.parse(forty + `{code:1}}`) fails :stray_brace
+  expect Wording.parse(forty + `{text:160}`.repeat(10)) fails :too_long
+}
+
 test "lengths" {
   parts = Wording.parse("KES\n" + `{amount:8} {date} {code:4-6}`).parts
   expect min_length(parts) == 21 and max_length(parts) == 30

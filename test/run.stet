@@ -84,8 +84,8 @@ fn main() {
   // The longest templates, of the kinds that cost most to store, to compare and to match.
   longest = [
     ("🙂".repeat(1600), "🙂".repeat(1600)),
-    (`{date}`.repeat(160), "29/02/2028".repeat(160)),
-    (`{amount:2}`.repeat(800), "1".repeat(1600)),
+    (`{date}`.repeat(40), "29/02/2028".repeat(40)),
+    (`{amount:20-40}`.repeat(40), "1".repeat(1600)),
   ]
 
   for (text, _) in longest {
