@@ -17,6 +17,7 @@
 9. A pending template shows an earlier objection just when its own sender has that wording returned or revoked.
 10. `still_covered_by` only names an approved template of the same sender that every message of the revoked one fits, and is never missing while the same wording is still approved.
 11. Every message that passed under an earlier release still passes on the same data. So a saved template with over 40 blanks, or with a length that begins with a zero, still opens, can be decided on and passes messages.
+12. A decision's time is the clock's own, to the millisecond.
 
 ## Other rules
 The owner has settled these, as built:

@@ -2,6 +2,7 @@
 import json
 import random
 import tasks
+import time
 import server/access_test { Customer }
 import server/request_search
 import server/scenarios {
@@ -459,6 +460,33 @@ test "a template that's submitted as its cover is revoked isn't left covered" {
 
     expect duka.client.get(path).text_at("status") is "pending" | "lapsed"
     expect approval_of("DUKA", saving) is none
+  })
+}
+
+// ## The time of a decision
+
+// Stops the server's clock at this time of day, and returns that as a reply would show it.
+fn stop_clock_at(time_of_day: Str) -> Text {
+  shown = "2027-03-01T{time_of_day}Z"
+  wanted = time.parse(shown) else panic("that isn't a time of day")
+  scenarios.main_host().set_clock_speed(0)
+  move_clock(wanted - Moment.from_ms(checkpoint().at))
+  shown
+}
+
+// After the step back, the store's own time stays at 09:00:00.123.
+test "a decision has the clock's time to the millisecond, even once that's set back" {
+  with_server(() => {
+    duka = open_shop("DUKA")
+    for time_of_day in ["09:00:00.123", "08:59:40.123"] {
+      now = stop_clock_at(time_of_day)
+      (signed, returned) = (duka.add(sale, "promotion"), duka.add(receipt))
+      expect approve("amina", signed).text_at("signatures.0.at") == now
+      expect approve("otieno", signed).text_at("signatures.1.at") == now
+      expect send_back("amina", returned).text_at("objection.by.at") == now
+      expect revoke("amina", signed).text_at("objection.by.at") == now
+      expect duka.client.get(signed).text_at("submitted_at") == now
+    }
   })
 }
 
