@@ -3,7 +3,7 @@
 ## Open questions
 - **How long may a revocation wait for `still_covered_by`?** The ticket lets one comparison run out of work, but a sender's contrived approvals could take minutes between them, and the revocation would then fail. So we stop comparing after 5 seconds, or if the server has no room for the work, and log that. The template is still revoked, and an approval of the same wording is still named, but a wider one may be passed over, and the reply doesn't say so. The alternative is a field that says that the search was cut short.
 - **May free text hold a link or a phone number?** It may, if it's short enough, since names such as "Jumia.co.ke" look the same. A reviewer should weigh that.
-- **Should a very long amount count as loose?** We say no, since digits spell no words. So `{amount:12}` can hold a number such as 254712345678, `0{amount:9}` can hold 0712345678, and `{amount:160}` is left to a reviewer. So are hundreds of amounts in a row, though each such approval can add half a second to its sender's checks.
+- **Should a very long amount count as loose?** We say no, since digits spell no words. So `{amount:12}` can hold a number such as 254712345678, `0{amount:9}` can hold 0712345678, and `{amount:160}` is left to a reviewer. So are 40 long amounts in a row, though each such approval can add 70 ms to its sender's checks.
 
 ## What must always hold
 1. A message passes only if it fits a template approved for its own sender: the fixed text matches exactly, and every blank obeys its type and length.
@@ -37,6 +37,7 @@ These are our own choices:
 - If several approvals fit a message, the gateway is told of the oldest promotion, or else the oldest template.
 - A sender's own list is always in the order of submission. The queue goes by `submitted_at`, which is what the machine's clock said, even if that was wrong.
 - One reviewer can return a promotion that another has signed. A return or a revocation is final, but the same wording may be submitted again.
+- A request that repeats an `Idempotency-Key` gets the first reply, with `earlier_objections` and `still_covered_by` as they were then.
 - A business sees the names of the reviewers who decided on its templates.
 - A fixed letter is any visible Unicode letter, in any script, but for modifier letters (such as ʼ and ー) and Arabic vowel signs on their own.
 - A character is a Unicode code point. Nothing is trimmed, normalized or matched without regard to case.

@@ -117,6 +117,14 @@ A template is too loose if its uncontrolled characters:
   `max_length`.
 - No message takes more than `max_sms_parts`, and some message takes that many.
 - No route rewords, relabels or removes a template, or approves one that was returned or revoked.
+- Just a pending template's reply has `earlier_objections`. Each item is one of its own sender's returned
+  or revoked templates of that wording, as it's stored. They go by id, last first, and one is only left
+  out to make room for five later ones.
+- The search behind `still_covered_by` only names another approved template of the same sender that every
+  message of the revoked one fits. It never passes over the same wording, and unless it was cut short, it
+  passes over another cover only if that comparison runs out of work. The handler is trusted to pass it
+  the right template and comparisons, and to send its answer.
+- A new template has at most 40 blanks, and its text takes at most 7,000 bytes.
 - The checks on a sender's path admit just its own business, and for reading, reviewers too.
 - No other sender's templates make any difference to what a business's submission saves and shows, to
   the reply when it asks for one template (a 404 included), or to the contents of an item in its list.
@@ -126,16 +134,22 @@ A template is too loose if its uncontrolled characters:
   free text no line break or control character.
 
 **Checked on every write:** only an admin changes a sender, only its own business submits its
-templates, only a reviewer decides, in their own name, and a sender has at most 5,000 templates.
+templates, only a reviewer decides, in their own name and with a time that's within a minute of the
+store's, and a sender has at most 5,000 templates.
 
 **Only tested:**
-- Reading a template's text, and the exact forms of amounts and dates.
+- The rest of reading a template's text, such as refusing `{code:06}`, and the exact forms of amounts
+  and dates.
 - Which characters count as fixed letters, the GSM alphabet, and how much an SMS part holds. The proofs
   above take those as given.
 - That comparing ordinary templates doesn't run out of work. They're drawn with up to ten blanks, where
   amounts and codes take up to 15 characters and free text up to 40.
 - That a sender's ids sort in the order of submission, so that the first is the oldest, and that the
   queue goes by `submitted_at`.
+- That a revocation's search isn't cut short among 5,000 ordinary approvals, that it allows for decisions
+  made meanwhile, and that the revocation is saved even if it is cut short.
+- That a signature, a return and a revocation have the clock's own time, to the millisecond.
+- That templates saved before the limits on blanks and leading zeros still open and pass messages.
 - A reply's `status`, `problems` and `uncontrolled_percent`, and that `min_length` isn't too low.
 - That the rest of what a business is sent tells it nothing of another's templates: which items are on
   which page, cursors, idempotency keys, and ids and times when the clock is reset. Scenes are played

@@ -3,16 +3,37 @@
 // it can be added here.
 import error
 import ./approvals
+import ./objections { is_listing }
 import ./replies { Paging, TemplateReply }
 import ./state { State }
 import ./submissions { NewTemplate }
 import ./template { Category }
-import ./wording { Wording }
+import ./wording { Part, Wording }
 
 // The two may differ in any way at all, but for this sender's own templates.
 spec fn look_alike(one: State, other: State, sender: Str) -> Bool {
   every id: Text {
     identical(one.templates.row((sender, id)), other.templates.row((sender, id)))
+  }
+}
+
+// Two replies about one template list the same objections, if each is right for its own State.
+proof fn objections_agree(
+  one: State,
+  other: State,
+  sender: Str,
+  parts: [Part],
+  first: TemplateReply,
+  second: TemplateReply,
+) {
+  require look_alike(one, other, sender)
+  require if first.earlier_objections is some(list) { is_listing(one, sender, parts, list) }
+  require if second.earlier_objections is some(list) { is_listing(other, sender, parts, list) }
+  require (first.earlier_objections is none) == (second.earlier_objections is none)
+  claim identical(first.earlier_objections, second.earlier_objections)
+
+  if first.earlier_objections is some(mine) and second.earlier_objections is some(theirs) {
+    objections.listing_is_unique(one, sender, parts, mine, theirs)
   }
 }
 
@@ -22,12 +43,28 @@ fn show(state: State, sender: Str, id: Str) -> Outcome {
   :replied(replies.template_of(state, sender, id) catch refusal { return :refused(refusal) })
 }
 
+fn show_in_both(one: State, other: State, sender: Str, id: Str) -> (Outcome, Outcome) {
+  proved require look_alike(one, other, sender)
+  claim identical(result.0, result.1)
+
+  (first, second) = (show(one, sender, id), show(other, sender, id))
+  prove identical(first, second) by {
+    if first is :replied(mine)
+        and second is :replied(theirs)
+        and one.templates.row((sender, id)) is some(template) {
+      objections_agree(one, other, sender, template.wording.parts, mine, theirs)
+    }
+  }
+
+  (first, second)
+}
+
 pub fn showing_tells_nothing(one: State, other: State, sender: Str, id: Str) -> ProofOnly<Bool>
     fails nothing {
   proved require look_alike(one, other, sender)
   claim result
 
-  (first, second) = (show(one, sender, id), show(other, sender, id))
+  (first, second) = show_in_both(one, other, sender, id)
   proof_only(identical(first, second))
 }
 
@@ -45,7 +82,8 @@ pub fn pages_show_nothing(
 
   page = replies.page_of(one, sender, paging)
   item = page.templates.get(at) else return proof_only(true)
-  shown = show(other, sender, item.id)
+  (own, shown) = show_in_both(one, other, sender, item.id)
+  prove own is :replied(reply) and identical(reply, item)
   proof_only(shown is :replied(reply) and identical(reply, item))
 }
 
@@ -77,5 +115,6 @@ pub fn saving_tells_nothing(
 
   first = submissions.save(edit one, new, now, fresh_id)
   second = submissions.save(edit other, new, now, fresh_id)
+  proof objections_agree(one, other, new.sender, new.wording.parts, first, second)
   proof_only(identical(first, second) and look_alike(one, other, new.sender))
 }

@@ -42,6 +42,12 @@ pub fn TemplateReply.new(state: State, key: TemplateKey, template: Template) -> 
     and result.analysis.uncontrolled_length == looseness.uncontrolled(parts)
     and result.analysis.longest_uncontrolled_stretch == looseness.longest_stretch(parts)
 
+  claim result.still_covered_by is none
+  claim (result.earlier_objections is not none) == (template.status is :pending)
+  claim if result.earlier_objections is some(list) {
+    objections.is_listing(state, key.0, parts, list)
+  }
+
   (sender, id) = key
   TemplateReply {
     id,
