@@ -11,11 +11,7 @@ pub proof fn listing_is_unique(
   require is_listing(state, sender, parts, one), is_listing(state, sender, parts, other)
   claim identical(one, other)
 
-  spec shared = min(one.size, other.size)
-  listings_begin_alike(state, sender, parts, one, other, shared)
-  if shared < one.size { prove is_objected(state, (sender, one[shared].id), parts) }
-  if shared < other.size { prove is_objected(state, (sender, other[shared].id), parts) }
-  prove one.size == other.size
+  listings_begin_alike(state, sender, parts, one, other, min(one.size, other.size))
 }
 
 proof fn listings_begin_alike(
@@ -35,9 +31,5 @@ proof fn listings_begin_alike(
     spec at = count - 1
     listings_begin_alike(state, sender, parts, one, other, at)
     prove is_objected(state, (sender, one[at].id), parts)
-    prove is_objected(state, (sender, other[at].id), parts)
-    prove one[at].id <= other[at].id
-    prove other[at].id <= one[at].id
-    prove identical(one[at], other[at])
   }
 }
