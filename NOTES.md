@@ -1,9 +1,8 @@
 # Notes
 
 ## Open questions
-- **How long may a revocation wait for `still_covered_by`?** The ticket lets one comparison run out of work, but a sender's contrived approvals could take minutes between them, and the revocation would then fail. So we stop comparing after 5 seconds, or if the server has no room for the work, and log that. The template is still revoked, and an approval of the same wording is still named, but a wider one may be passed over, and the reply doesn't say so. The alternative is a field that says that the search was cut short.
-- **May free text hold a link or a phone number?** It may, if it's short enough, since names such as "Jumia.co.ke" look the same. A reviewer should weigh that.
-- **Should a very long amount count as loose?** We say no, since digits spell no words. So `{amount:12}` can hold a number such as 254712345678, `0{amount:9}` can hold 0712345678, and `{amount:160}` is left to a reviewer. So are 40 long amounts in a row, though each such approval can add 70 ms to its sender's checks.
+- **Is a no-break space one of the "spaces" that end a link?** We say no: only U+0020, LF and CR end one. So `duka.com`, a no-break space and then a blank gets `link`. Counting other spaces would only take warnings away.
+- **Should `search_cut_short` also be set when one comparison runs out of work?** The ticket names just the 5 seconds and lack of room, so we say no. A contrived approval that's too hard to compare can therefore still be passed over with nothing in the reply to say so, unless it has the same wording.
 
 ## What must always hold
 1. A message passes only if it fits a template approved for its own sender: the fixed text matches exactly, and every blank obeys its type and length.
@@ -18,6 +17,9 @@
 10. `still_covered_by` only names an approved template of the same sender that every message of the revoked one fits, and is never missing while the same wording is still approved.
 11. Every message that passed under an earlier release still passes on the same data. So a saved template with over 40 blanks, or with a length that begins with a zero, still opens, can be decided on and passes messages.
 12. A decision's time is the clock's own, to the millisecond.
+13. If a template has no `link` warning, no blank supplies any part of a link in a message that fits it. Likewise for `phone_number` and ten digits in a row.
+14. Rules 1, 2, 4 and 5 hold for digits, names, phones and times as for the older blanks, and are checked as strongly.
+15. A saved template keeps its status and its measures when blanks or warnings are added. A warning changes no status, signature or check.
 
 ## Other rules
 The owner has settled these, as built:
@@ -28,6 +30,8 @@ The owner has settled these, as built:
 - A signature outlasts its reviewer, so it still counts once they're removed.
 - The quota stays at 5,000 templates for each sender, with none in bytes.
 - A reply's timing may show shared load.
+- Free text and amounts may hold links and phone numbers, and long amounts aren't loose. The warnings tell the reviewer.
+- A revocation's search may stop after 5 seconds, or for lack of room. The revocation is still saved, and its reply has `"search_cut_short": true`, which no other reply has.
 
 These are our own choices:
 - Coverage is decided once, at submission. A pending template stays in the queue even if one that covers it is approved later.
@@ -37,7 +41,8 @@ These are our own choices:
 - If several approvals fit a message, the gateway is told of the oldest promotion, or else the oldest template.
 - A sender's own list is always in the order of submission. The queue goes by `submitted_at`, which is what the machine's clock said, even if that was wrong.
 - One reviewer can return a promotion that another has signed. A return or a revocation is final, but the same wording may be submitted again.
-- A request that repeats an `Idempotency-Key` gets the first reply, with `earlier_objections` and `still_covered_by` as they were then.
+- A request that repeats an `Idempotency-Key` gets the first reply, with `earlier_objections`, `still_covered_by` and `search_cut_short` as they were then.
+- A search that's cut short says so even if it names an approval of the same wording, since an older and wider one may have been missed.
 - A business sees the names of the reviewers who decided on its templates.
 - A fixed letter is any visible Unicode letter, in any script, but for modifier letters (such as ʼ and ー) and Arabic vowel signs on their own.
 - A character is a Unicode code point. Nothing is trimmed, normalized or matched without regard to case.
