@@ -58,10 +58,14 @@ code and a `message`. To retry a submission safely, send an `Idempotency-Key` he
 | `{date}` | A real date as `DD/MM/YYYY`, from 1900 to 2099 |
 | `{code:6}` | ASCII letters and digits |
 | `{text:20}` | Anything but line breaks, control characters and direction marks |
+| `{digits:6}` | ASCII digits, which may begin with zeros |
+| `{phone}` | `0`, `254` or `+254`, then `7` or `1`, then eight ASCII digits |
+| `{time}` | `HH:MM`, from 00:00 to 23:59 |
 
 `:6` means 1 to 6 characters, `:4-6` means 4 to 6, and the most is 160. A length that begins with a zero
 gets 400 `bad_length`, and a template of over 40 blanks gets 400 `too_many_blanks`, even if an approval
-covers it. All else is fixed text, where `{{` and `}}` stand for braces. The `category` is
+covers it. A date with a length gets 400 `date_with_length`, and a phone or a time with one gets 400
+`unwanted_length`. All else is fixed text, where `{{` and `}}` stand for braces. The `category` is
 `transactional`, which needs one reviewer's signature, or `promotion`, which needs two.
 
 | `status` | Meaning |

@@ -43,13 +43,15 @@ fn draw_pair(edit rng: Rng) -> (Wording, Wording) {
 fn draw_room(edit rng: Rng, kind: Kind) -> Int {
   match kind {
     :date => 10
-    :amount | :code => 4 + rng.below(12)
+    :phone => 13
+    :time => 5
+    :amount | :code | :digits => 4 + rng.below(12)
     :text => 10 + rng.below(31)
   }
 }
 
 fn written(kind: Kind, room: Int) -> Text {
-  if kind is :date { `{date}` } else { "\{{kind.name}:{room}}" }
+  if kind is :date | :phone | :time { "\{{kind.name}}" } else { "\{{kind.name}:{room}}" }
 }
 
 // Returns something to write in place of a blank, which makes no message that the blank doesn't.
@@ -59,6 +61,10 @@ fn draw_narrower(edit rng: Rng, kind: Kind, room: Int) -> Text {
     (1, _) => written(kind, 1 + rng.below(room))
     (_, :date) => "29/02/2028"
     (_, :amount) => "0.50"
+    (_, :digits) => "00" + written(:digits, room - 2)
+    (_, :phone) => `07{digits:8-8}`
+    (_, :time) => `1{digits:1}:30`
+    (2, :code) => written(:digits, room)
     (_, :code) => "QK" + written(:code, room - 2)
     (_, :text) => draw_phrase(edit rng, room)
   }

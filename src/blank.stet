@@ -3,15 +3,24 @@
 // A value is read one character at a time, by a `Scan`. That lets the same definition serve for
 // checking a message and for comparing two templates, where there's no message to look at.
 
-pub type Kind = amount | date | code | text
+// A wording's fingerprint uses these positions, so add a new kind at the end.
+pub type Kind = amount | date | code | text | digits | phone | time
 
 // A blank's length counts characters, and is at most that of one whole SMS.
 pub type Length = u8 where 1 <= it <= 160
 
-pub const date_length = 10
-
 pub data Blank { kind: Kind, min: Length, max: Length }
-  where min <= max and (kind is not :date or min == max == date_length)
+  where min <= max and (kind.own_lengths() is none or kind.own_lengths() == (min, max))
+
+// The least and greatest length of a kind that's written without one.
+pub fn Kind.own_lengths(self) -> (Length, Length)? {
+  match self {
+    :date => (10, 10)
+    :phone => (10, 13)
+    :time => (5, 5)
+    :amount | :code | :text | :digits => none
+  }
+}
 
 // Whether a value obeys the blank's type and length.
 pub spec fn Blank.allows(self, value: [Char]) -> Bool {
@@ -19,7 +28,14 @@ pub spec fn Blank.allows(self, value: [Char]) -> Bool {
 }
 
 // All that has to be remembered about the characters of a value that have been read.
-pub type Scan = amount(AmountScan) | date(DateScan) | code | text
+pub type Scan =
+  | amount(AmountScan)
+  | date(DateScan)
+  | code
+  | text
+  | digits
+  | phone(PhoneScan)
+  | time(TimeScan)
 
 pub fn Kind.start(self) -> Scan {
   match self {
@@ -27,6 +43,9 @@ pub fn Kind.start(self) -> Scan {
     :date => :date(:start)
     :code => :code
     :text => :text
+    :digits => :digits
+    :phone => :phone(:start)
+    :time => :time(:start)
   }
 }
 
@@ -38,6 +57,9 @@ pub fn Scan.next(self, c: Char) -> Scan? {
     :code => if c is '0'..='9' | 'A'..='Z' | 'a'..='z' { :code } else { none }
     // Free text can't start a line of its own, or reverse the fixed text that follows it.
     :text => if c.is_unsafe_to_print() { none } else { :text }
+    :digits => if c is '0'..='9' { :digits } else { none }
+    :phone(phone) => :phone(try phone.next(c))
+    :time(time) => :time(try time.next(c))
   }
 }
 
@@ -46,7 +68,9 @@ pub fn Scan.is_complete(self) -> Bool {
   match self {
     :amount(amount) => amount.is_complete()
     :date(date) => date is :done
-    :code | :text => true
+    :code | :text | :digits => true
+    :phone(phone) => phone is :digits(0)
+    :time(time) => time is :done
   }
 }
 
@@ -57,8 +81,8 @@ pub spec fn Scan.is_completed_by(self, rest: [Char]) -> Bool {
   @next(rest[0]) is some(next) and next.is_completed_by(rest[1..])
 }
 
-// No word can be passed off as an amount or a date, no link or sentence as a code, and no new line
-// as free text.
+// No word can be passed off as a number, a date or a time, no link or sentence as a code, and no
+// new line as free text.
 pub proof fn values_keep_to_their_alphabet(scan: Scan, value: [Char]) {
   require scan.is_completed_by(value)
   claim every c in value {
@@ -67,6 +91,9 @@ pub proof fn values_keep_to_their_alphabet(scan: Scan, value: [Char]) {
       :date(_) => c is '0'..='9' | '/'
       :code => c is '0'..='9' | 'A'..='Z' | 'a'..='z'
       :text => not c.is_unsafe_to_print()
+      :digits => c is '0'..='9'
+      :phone(_) => c is '0'..='9' | '+'
+      :time(_) => c is '0'..='9' | ':'
     }
   }
 
@@ -160,4 +187,45 @@ table most_days_in(month: Int) -> Int {
   4 or 6 or 9 or 11                 => 30
   1 or 3 or 5 or 7 or 8 or 10 or 12 => 31
   else                              => 0
+}
+
+// ## Phones, such as 0712345678, 254112345678 or +254712345678
+
+type DigitsLeft = u8 where it <= 8
+
+// Each case is named for what comes next.
+pub type PhoneScan = start | two | five | four | seven_or_one | digits(DigitsLeft)
+
+fn PhoneScan.next(self, c: Char) -> PhoneScan? {
+  match (self, c) {
+    (:start, '+') => :two
+    (:start | :two, '2') => :five
+    (:five, '5') => :four
+    (:start, '0') | (:four, '4') => :seven_or_one
+    (:seven_or_one, '7' | '1') => :digits(8)
+    (:digits(left), '0'..='9') if left > 0 => :digits(left - 1)
+    else => none
+  }
+}
+
+// ## Times, as HH:MM, from 00:00 to 23:59
+
+// Each case is named for what comes next.
+pub type TimeScan =
+  | start
+  | hour_units(is_twenties: Bool)
+  | colon
+  | minute_tens
+  | minute_units
+  | done
+
+fn TimeScan.next(self, c: Char) -> TimeScan? {
+  match (self, c) {
+    (:start, '0'..='2') => :hour_units(c == '2')
+    (:hour_units(false), '0'..='9') | (:hour_units(true), '0'..='3') => :colon
+    (:colon, ':') => :minute_tens
+    (:minute_tens, '0'..='5') => :minute_units
+    (:minute_units, '0'..='9') => :done
+    else => none
+  }
 }

@@ -59,3 +59,22 @@ test "free text stays on its line and in its direction" {
     each("a\nb", "a\rb", "a\tb", "\u{0}", "\u{85}", "\u{2028}", "\u{202e}"),
   )
 }
+
+test "digits are ASCII, and may begin with zeros" {
+  expect is_value(:digits, each("0042", "0", "1234567890"))
+  expect not is_value(:digits, each("1,500", "1.5", "-1", "1 2", "A", "/", ":", "\u{661}"))
+}
+
+test "every beginning of a phone, at every length, agrees with the model" {
+  for prefix in model.texts("+0123456789", 3) + model.texts("+012457", 5) {
+    for rest in ["3456789", "34567890", "345678901", "3456789012", "3456 7890", "3456789:"] {
+      expect is_value(:phone, prefix + rest) == model.is_value(:phone, prefix + rest)
+    }
+  }
+}
+
+test "every time agrees with the model" {
+  values = model.texts("/0123456789:", 5) + ["12:000", "012:00", "12.00", "12:00:00"]
+  times = values.filter(value => is_value(:time, value))
+  expect times == values.filter(value => model.is_value(:time, value)) and times.size == 24 * 60
+}

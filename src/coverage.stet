@@ -108,7 +108,7 @@ fn chars_to_try(parts: [Part], place: Place) -> List<Char> {
   }
 }
 
-// Amounts, dates and codes are ASCII. For free text, it's enough to try the hardest character: one
+// All other blanks are ASCII. For free text, it's enough to try the hardest character: one
 // that no fixed text has, so that only free text accepts it, which would accept any other too.
 fn chars_for(scan: Scan) -> List<Char> {
   claim is_enough_for(scan, result)

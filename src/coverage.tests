@@ -50,6 +50,23 @@ test "blanks needn't line up" {
   expect coverage(`{date}`, `2{amount:1}/02/2027`) == :not_covered
 }
 
+test "digits, phones and times are compared by their messages" {
+  for (wide, narrow) in [
+    (`{code:6}`, `{digits:6}`),
+    (`{digits:3}`, `{amount:2}`),
+    (`{phone}`, `+2541{digits:8-8}`),
+    (`{text:1}{digits:9-12}`, `{phone}`),
+    (`{digits:2}:{digits:2}`, `{time}`),
+    (`{time}`, `1{digits:1}:5{digits:1}`),
+  ] {
+    expect coverage(wide, narrow) == :covered and coverage(narrow, wide) == :not_covered
+  }
+
+  expect coverage(`{amount:1}`, `{digits:1}`) == :covered
+  expect coverage(`{amount:2}`, `{digits:2}`) == :not_covered  // 00
+  expect coverage(`{time}`, `2{digits:1}:00`) == :not_covered
+}
+
 test "a beginning that no value has doesn't count" {
   expect coverage(`{code:3}`, `{amount:2}`) == :covered  // "1." and "1," have no room to finish.
   expect coverage(`{code:3}`, `{amount:3}`) == :not_covered

@@ -1,7 +1,7 @@
 // How much of a message its sender can word freely, and whether that's enough to hide any message.
 //
-// Free text is uncontrolled, and so is a code, since its letters can spell a word. Amounts and
-// dates have no letters.
+// Free text is uncontrolled, and so is a code, since its letters can spell a word. Amounts, dates,
+// digits, phones and times have no letters.
 part proofs/looseness
 
 import unicode

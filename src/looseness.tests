@@ -20,6 +20,11 @@ test "codes and free text are uncontrolled, and amounts and dates aren't" {
   expect uncontrolled(parts) == 33 and longest_stretch(parts) == 26
 }
 
+test "digits, phones and times aren't uncontrolled" {
+  parts = Wording.parse(`{digits:160} {phone} {time}`).parts
+  expect uncontrolled(parts) == 0 and problems(parts) == []
+}
+
 test "a template that's one big blank is loose in every way" {
   expect problems_of(`Dear customer, {text:160}`) == Looseness.all
 }
@@ -34,7 +39,18 @@ test "each limit is exact" {
 }
 
 test "splitting a blank up doesn't hide it" {
-  gap = each("", " ", " ... ", "\n", " a ", `{amount:1}`, "\u{3164}\u{3164}")
+  gap = each(
+    "",
+    " ",
+    " ... ",
+    "\n",
+    " a ",
+    `{amount:1}`,
+    `{digits:2}`,
+    `{phone}`,
+    `{time}`,
+    "\u{3164}\u{3164}",
+  )
   words = (each(`{text:9}`, `{code:9}`) + gap).repeat(5)
   expect problems_of("A notice from your bank: {words}") == [:long_stretch]
 }

@@ -700,6 +700,98 @@ test "templates from before the limits still open, can be decided on, and pass m
   })
 }
 
+// ## Tight blanks
+
+// Expects DUKA's approvals to pass just the first of these lists, when put in place of the "_".
+fn expect_verdicts(message: Str, passed: [Str], stopped: [Str]) {
+  for value in passed {
+    expect approval_of("DUKA", message.replace("_", value)) is not none
+  }
+
+  for value in stopped {
+    expect approval_of("DUKA", message.replace("_", value)) is none
+  }
+}
+
+test "a blank for digits passes only ASCII digits" {
+  with_server(() => {
+    _ = open_shop("DUKA").add_approved(`Your code is {digits:4-6}.`)
+    expect_verdicts(
+      "Your code is _.",
+      ["0042", "123456"],
+      ["123", "1234567", "BETNOW", "1,500", "١٢٣٤"],
+    )
+  })
+}
+
+test "a blank is refused if it lacks a length that it needs, or has one that it doesn't" {
+  with_server(() => {
+    duka = open_shop("DUKA")
+    for (text, code) in [
+      (`Your code is {digits}.`, "bad_length"),
+      (`Call {phone:10} now`, "unwanted_length"),
+      (`Come at {time:5}`, "unwanted_length"),
+      (`Due {date:10}`, "date_with_length"),
+    ] {
+      reply = duka.submit(text)
+      expect reply.status() == 400 and reply.text_at("error") == code
+    }
+  })
+}
+
+test "a phone and a time pass only in their own forms, even after a restart" {
+  with_server(() => {
+    duka = open_shop("DUKA")
+    path = duka.add_approved(`Rider {phone} comes at {time}.`)
+    for _ in 0..2 {
+      shown = duka.client.get(path)
+      expect shown.int_at("analysis.min_length") == 32 and shown.int_at("analysis.max_length") == 35
+      expect shown.int_at("analysis.uncontrolled_length") == 0
+
+      expect_verdicts("Rider _ comes at 00:00.", ["0712345678"], [])
+      expect_verdicts("Rider _ comes at 23:59.", ["+254712345678"], [])
+      expect_verdicts(
+        "Rider _ comes at 09:05.",
+        ["254112345678"],
+        ["0212345678", "071234567", "+0712345678", "0712 345678"],
+      )
+      expect_verdicts("Rider 0712345678 comes at _.", [], ["24:00", "9:05", "12:60"])
+      kill()
+      start([])
+    }
+  })
+}
+
+test "a template skips review by its messages, whatever the kinds of its blanks" {
+  with_server(() => {
+    for at, (approved, submitted, status) in [
+      (`{code:6}`, `{digits:6}`, "covered"),
+      (`{phone}`, `07{digits:8-8}`, "covered"),
+      (`{digits:2}:{digits:2}`, `{time}`, "covered"),
+      (`{amount:6}`, `{digits:6}`, "pending"),
+      (`{code:13}`, `{phone}`, "pending"),
+      (`{phone}`, `07{digits:8}`, "pending"),
+    ] {
+      shop = open_shop("DUKA{at}")
+      _ = shop.add_approved("Your reference is {approved}.")
+      expect shop.submit("Your reference is {submitted}.").text_at("status") == status
+    }
+  })
+}
+
+test "another kind of blank may still cover a revoked template, but is another wording" {
+  with_server(() => {
+    duka = open_shop("DUKA")
+    paths = duka.add_all_approved([`Your code is {digits:6}.`, your_code])
+    expect still_covered_by(revoke("amina", paths[0])) == id_in(paths[1])
+    _ = revoke("amina", paths[1])
+
+    again = duka.submit(`Your code is {digits:1-6}.`)
+    expect again.text_at("status") == "pending" and again.int_at("earlier_objections.size") == 1
+    expect again.text_at("earlier_objections.0.id") == id_in(paths[0])
+  })
+}
+
 // ## Privacy
 
 // Does all that a business can, with wordings that DUKA also uses in the tests below.

@@ -28,6 +28,9 @@ pub fn is_value(kind: Kind, value: Str) -> Bool {
     :date => is_date(value)
     :code => value.bytes.all(byte => byte.is_letter() or byte.is_digit())
     :text => not value.chars.any(c => c.is_unsafe_to_print())
+    :digits => is_digits(value, 1, value.size)
+    :phone => is_phone(value)
+    :time => is_time(value)
   }
 }
 
@@ -52,6 +55,17 @@ fn is_date(value: Str) -> Bool {
     and is_digits(year, 4, 4)
     and time.Date.read("{year}-{month}-{day}") is some(date)
     and 1900 <= date.year <= 2099
+}
+
+fn is_phone(value: Str) -> Bool {
+  ["07", "01", "2547", "2541", "+2547", "+2541"].any(prefix => {
+    value.strip_prefix(prefix) is some(rest) and is_digits(rest, 8, 8)
+  })
+}
+
+fn is_time(value: Str) -> Bool {
+  [hour, minute] = value.split(':').list() else return false
+  is_digits(hour, 2, 2) and is_digits(minute, 2, 2) and hour <= "23" and minute <= "59"
 }
 
 // Every way to join from one to `most` of these pieces.

@@ -3,7 +3,7 @@ part proofs/wording
 
 import fnv
 import server/store
-import ./blank { Blank, Kind, Length, Scan, date_length }
+import ./blank { Blank, Kind, Length, Scan }
 
 // About ten SMS parts.
 pub const max_message_length = 1600
@@ -49,9 +49,10 @@ pub table WordingError | reason: Literal {
   too_long             | "could make a message of over 1,600 characters"
   stray_brace          | `has a brace with no partner (write {{ or }} for a brace in fixed text)`
   unprintable          | "has a control character, a direction mark or U+FFFD"
-  unknown_kind         | "has a blank that isn't an amount, a date, a code or text"
+  unknown_kind         | "has a blank that isn't an amount, a date, a code, text, digits, a phone or a time"
   bad_length           | `has a blank that needs a length from 1 to 160, with no leading zero, as in {text:20} or {code:4-6}`
   date_with_length     | `has a date with a length (write {date})`
+  unwanted_length      | `has a phone or a time with a length (write {phone} or {time})`
   too_many_blanks      | "has over 40 blanks"
 }
 
@@ -98,9 +99,9 @@ fn parse_blank(inside: Str) -> Blank {
 
   (name, lengths) = inside.cut(':')
   kind = Kind.from_name(name) else fail WordingError.unknown_kind
-  if kind is :date {
-    if lengths is not none { fail WordingError.date_with_length }
-    return Blank { kind, min: date_length, max: date_length }
+  if kind.own_lengths() is some((min, max)) {
+    if lengths is none { return Blank { kind, min, max } }
+    fail if kind is :date { WordingError.date_with_length } else { WordingError.unwanted_length }
   }
 
   (min, max) = parse_lengths(lengths else "") else fail WordingError.bad_length
@@ -184,6 +185,10 @@ fn Part.filled(self, free_text: FreeChar) -> List<Char> {
   match self {
     :fixed(c) => [c]
     :blank(Blank { kind: :date, .. }) => ['0', '1', '/', '0', '1', '/', '2', '0', '0', '0']
+    :blank(Blank { kind: :phone, .. }) => [
+      '+', '2', '5', '4', '7', '1', '2', '3', '4', '5', '6', '7', '8',
+    ]
+    :blank(Blank { kind: :time, .. }) => ['1', '2', ':', '0', '0']
     :blank(blank) => List.filled(blank.max, filler(blank.kind, free_text))
   }
 }
@@ -193,6 +198,6 @@ fn filler(kind: Kind, free_text: FreeChar) -> Char {
   match kind {
     :text => free_text
     :code => 'A'
-    :amount | :date => '1'
+    :amount | :date | :digits | :phone | :time => '1'
   }
 }

@@ -8,6 +8,9 @@ test "each way to write a blank" {
     blank(:code, 4, 6),
     blank(:text, 1, 160),
   ]
+
+  expect Wording.parse(`{digits:6}{digits:4-6}{phone}{time}`).parts
+    == [blank(:digits, 1, 6), blank(:digits, 4, 6), blank(:phone, 10, 13), blank(:time, 5, 5)]
 }
 
 test "a doubled brace is fixed text" {
@@ -20,6 +23,9 @@ test "a bad template says what's wrong" {
   for source in [`{}`, `{name}`, `{Text:5}`] { expect Wording.parse(source) fails :unknown_kind }
   for source in ["\t", "\u{202e}", "\u{fffd}"] { expect Wording.parse(source) fails :unprintable }
   expect Wording.parse(`{date:10}`) fails :date_with_length
+  for source in [`{phone:10}`, `{phone:10-13}`, `{time:5}`, `{time:}`] {
+    expect Wording.parse(source) fails :unwanted_length
+  }
 }
 
 test "a blank needs a length in range" {
@@ -37,7 +43,7 @@ test "a blank needs a length in range" {
     ":1-2-3",
     ":99999999999999999999",
   )
-  expect Wording.parse("\{code{lengths}}") fails :bad_length
+  expect Wording.parse("\{{each("code", "digits")}{lengths}}") fails :bad_length
 }
 
 test "the limit is on the longest message, in characters" {
@@ -48,7 +54,10 @@ test "the limit is on the longest message, in characters" {
 test "blanks of every kind count toward the 40, and any other fault is reported first" {
   forty = `{amount:4}{date}{code:4}{text:4}{{}}`.repeat(10)
   expect Wording.parse(forty) succeeds
-  expect Wording.parse(forty + `{code:1}`) fails :too_many_blanks
+  for extra in [`{code:1}`, `{digits:1}`, `{phone}`, `{time}`] {
+    expect Wording.parse(forty + extra) fails :too_many_blanks
+  }
+
   expect Wording.parse(forty + `{code:1}{code:01}`) fails :bad_length
   expect Wording.parse(forty + `{code:1}}`) fails :stray_brace
   expect Wording.parse(forty + `{text:160}`.repeat(10)) fails :too_long
@@ -64,7 +73,7 @@ test "what's written reads back" (first: Part, second: Part, third: Part) {
   for part in [first, second, third] {
     source += match part {
       :fixed(c) => if c is '{' | '}' { "{c}{c}" } else { "{c}" }
-      :blank(Blank { kind: :date, .. }) => "\{date}"
+      :blank(Blank { kind, .. }) if kind is :date | :phone | :time => "\{{kind.name}}"
       :blank(Blank { kind, min, max }) => "\{{kind.name}:{min}-{max}}"
     }
   }

@@ -30,6 +30,10 @@ pub spec fn longest_value(part: Part, free_text: FreeChar) -> [Char] {
   match part {
     :fixed(c) => [c]
     :blank(Blank { kind: :date, .. }) => ['0', '1', '/', '0', '1', '/', '2', '0', '0', '0']
+    :blank(Blank { kind: :phone, .. }) => [
+      '+', '2', '5', '4', '7', '1', '2', '3', '4', '5', '6', '7', '8',
+    ]
+    :blank(Blank { kind: :time, .. }) => ['1', '2', ':', '0', '0']
     :blank(blank) => repeated(filler(blank.kind, free_text), blank.max)
   }
 }
