@@ -20,7 +20,7 @@ Below, `$KEY` is the first reply's `key`, and `$ID` is the second's `id`.
       --json '{"sender": "DUKA"}'
 
     curl 127.0.0.1:8080/senders/DUKA/templates -H "Authorization: Bearer $KEY" \
-      --json '{"category": "transactional", "text": "Dear {text:20}, we got KES {amount:9} on {date}."}'
+      --json '{"category": "transactional", "text": "Dear {name:20}, we got KES {amount:9} on {date}."}'
 
     curl -X POST 127.0.0.1:8080/senders/DUKA/templates/$ID/approve \
       -H 'Authorization: Bearer [REDACTED]'
@@ -59,6 +59,7 @@ code and a `message`. To retry a submission safely, send an `Idempotency-Key` he
 | `{code:6}` | ASCII letters and digits |
 | `{text:20}` | Anything but line breaks, control characters and direction marks |
 | `{digits:6}` | ASCII digits, which may begin with zeros |
+| `{name:25}` | Words of letters, joined by a single space, `-`, `'` or `’`. Its letters are A to Z, a to z, and U+00C0 to U+017F except × and ÷ |
 | `{phone}` | `0`, `254` or `+254`, then `7` or `1`, then eight ASCII digits |
 | `{time}` | `HH:MM`, from 00:00 to 23:59 |
 
@@ -89,9 +90,10 @@ of the revoked one. An approval that passes only some of the messages isn't name
 much work to compare may be passed over (see NOTES.md), but never one of the same wording.
 
 A template's `analysis` has its messages' `min_length` and `max_length` in characters, and how many SMS
-parts the longest takes: `plain_sms_parts` if free text is ordinary letters, and `max_sms_parts` if
-it's emoji. Codes and free text are *uncontrolled*, since they can spell words. `uncontrolled_length`
-is how much they can hold, and `uncontrolled_percent` is their share of the longest message, rounded up.
+parts the longest takes: `plain_sms_parts` if names and free text are ASCII letters, and `max_sms_parts`
+if names have letters such as ũ and free text is emoji. Codes, names and free text are *uncontrolled*,
+since they can spell words. `uncontrolled_length` is how much they can hold, and `uncontrolled_percent`
+is their share of the longest message, rounded up. Other blanks add nothing, and don't end a stretch.
 
 A template is too loose if its uncontrolled characters:
 - add up to over 80,

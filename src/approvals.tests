@@ -46,7 +46,7 @@ fn draw_room(edit rng: Rng, kind: Kind) -> Int {
     :phone => 13
     :time => 5
     :amount | :code | :digits => 4 + rng.below(12)
-    :text => 10 + rng.below(31)
+    :text | :name => 10 + rng.below(31)
   }
 }
 
@@ -66,6 +66,8 @@ fn draw_narrower(edit rng: Rng, kind: Kind, room: Int) -> Text {
     (_, :time) => `1{digits:1}:30`
     (2, :code) => written(:digits, room)
     (_, :code) => "QK" + written(:code, room - 2)
+    (2, :name) => "Ng'ang'a"
+    (_, :name) => "{written(:name, room / 2)} {written(:name, room / 2 - 1)}"
     (_, :text) => draw_phrase(edit rng, room)
   }
 }

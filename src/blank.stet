@@ -4,7 +4,7 @@
 // checking a message and for comparing two templates, where there's no message to look at.
 
 // A wording's fingerprint uses these positions, so add a new kind at the end.
-pub type Kind = amount | date | code | text | digits | phone | time
+pub type Kind = amount | date | code | text | digits | phone | time | name
 
 // A blank's length counts characters, and is at most that of one whole SMS.
 pub type Length = u8 where 1 <= it <= 160
@@ -18,7 +18,7 @@ pub fn Kind.own_lengths(self) -> (Length, Length)? {
     :date => (10, 10)
     :phone => (10, 13)
     :time => (5, 5)
-    :amount | :code | :text | :digits => none
+    :amount | :code | :text | :digits | :name => none
   }
 }
 
@@ -36,6 +36,7 @@ pub type Scan =
   | digits
   | phone(PhoneScan)
   | time(TimeScan)
+  | name(is_after_letter: Bool)
 
 pub fn Kind.start(self) -> Scan {
   match self {
@@ -46,6 +47,7 @@ pub fn Kind.start(self) -> Scan {
     :digits => :digits
     :phone => :phone(:start)
     :time => :time(:start)
+    :name => :name(false)
   }
 }
 
@@ -60,6 +62,8 @@ pub fn Scan.next(self, c: Char) -> Scan? {
     :digits => if c is '0'..='9' { :digits } else { none }
     :phone(phone) => :phone(try phone.next(c))
     :time(time) => :time(try time.next(c))
+    :name(_) if is_name_letter(c) => :name(true)
+    :name(is_after_letter) => if is_after_letter and joins_words(c) { :name(false) } else { none }
   }
 }
 
@@ -71,6 +75,7 @@ pub fn Scan.is_complete(self) -> Bool {
     :code | :text | :digits => true
     :phone(phone) => phone is :digits(0)
     :time(time) => time is :done
+    :name(is_after_letter) => is_after_letter
   }
 }
 
@@ -81,8 +86,8 @@ pub spec fn Scan.is_completed_by(self, rest: [Char]) -> Bool {
   @next(rest[0]) is some(next) and next.is_completed_by(rest[1..])
 }
 
-// No word can be passed off as a number, a date or a time, no link or sentence as a code, and no
-// new line as free text.
+// No word can be passed off as a number, a date or a time, no link or sentence as a code, no link
+// or number as a name, and no new line as free text.
 pub proof fn values_keep_to_their_alphabet(scan: Scan, value: [Char]) {
   require scan.is_completed_by(value)
   claim every c in value {
@@ -94,6 +99,8 @@ pub proof fn values_keep_to_their_alphabet(scan: Scan, value: [Char]) {
       :digits => c is '0'..='9'
       :phone(_) => c is '0'..='9' | '+'
       :time(_) => c is '0'..='9' | ':'
+      :name(_) =>
+        c is 'A'..='Z' | 'a'..='z' | 'À'..='Ö' | 'Ø'..='ö' | 'ø'..='ſ' | ' ' | '-' | '\'' | '’'
     }
   }
 
@@ -103,6 +110,14 @@ pub proof fn values_keep_to_their_alphabet(scan: Scan, value: [Char]) {
     values_keep_to_their_alphabet(next, value[1..])
   }
 }
+
+// ## Names, such as Wanjikũ Ng'ang'a or Mary-Anne O’Brien
+
+pub fn is_name_letter(c: Char) -> Bool {
+  c is 'A'..='Z' | 'a'..='z' | '\u{c0}'..='\u{17f}' and c is not '×' | '÷'
+}
+
+fn joins_words(c: Char) -> Bool { c is ' ' | '-' | '\'' | '’' }
 
 // ## Amounts, such as 0.50, 1500 or 1,500.75
 // An amount has no leading zeros, so it can't be a phone number such as 0712345678.

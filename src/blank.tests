@@ -78,3 +78,10 @@ test "every time agrees with the model" {
   times = values.filter(value => is_value(:time, value))
   expect times == values.filter(value => model.is_value(:time, value)) and times.size == 24 * 60
 }
+
+test "every character in a name, and every short name, agrees with the model" {
+  every_char = List.filled_by(0x110000, code => u32(code)).filter_map(code => Char.of(code))
+  for value in every_char.map(c => "a{c}a") + model.texts("aũ -'’.", 5) {
+    expect is_value(:name, value) == model.is_value(:name, value)
+  }
+}

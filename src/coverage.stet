@@ -108,12 +108,21 @@ fn chars_to_try(parts: [Part], place: Place) -> List<Char> {
   }
 }
 
-// All other blanks are ASCII. For free text, it's enough to try the hardest character: one
-// that no fixed text has, so that only free text accepts it, which would accept any other too.
+// Only names and free text go beyond ASCII. For free text, it's enough to try the hardest
+// character: one that no fixed text has, so that only free text accepts it, which would accept any
+// other too.
 fn chars_for(scan: Scan) -> List<Char> {
   claim is_enough_for(scan, result)
 
-  if scan is :text { [replacement_char] } else { List.filled_by(128, code => Char(u8(code))) }
+  match scan {
+    :text => [replacement_char]
+    :name(_) => chars_below(0x180) + ['’']
+    else => chars_below(128)
+  }
+}
+
+fn chars_below(end: Int) -> List<Char> {
+  List.filled_by(end, code => Char.of(u32(code)) else panic("no blank reaches the surrogates"))
 }
 
 // Keeps only the hardest goals, which is what keeps their number small.

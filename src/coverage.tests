@@ -67,6 +67,23 @@ test "digits, phones and times are compared by their messages" {
   expect coverage(`{time}`, `2{digits:1}:00`) == :not_covered
 }
 
+test "a name is compared by its messages, with every letter and joint that it may have" {
+  for (wide, narrow) in [
+    (`{text:20}`, `{name:20}`),
+    (`{name:20}`, `{name:9}’{name:10}`),
+    (`{name:20}`, `{name:9}{name:9}`),
+    (`{name:20}`, `Wanjikũ {name:12}`),
+    (`{name:1}{text:1}{name:1}`, `{name:3-3}`),
+  ] {
+    expect coverage(wide, narrow) == :covered and coverage(narrow, wide) == :not_covered
+  }
+
+  expect coverage(`{name:1}{name:1}`, `{name:2-2}`) == :covered
+  expect coverage(`{name:2}{name:2}`, `{name:3-3}`) == :not_covered  // a-b
+  expect coverage(`{code:1}`, `{name:1}`) == :not_covered            // ũ
+  expect coverage(`{name:20}`, `{name:9}  {name:9}`) == :not_covered
+}
+
 test "a beginning that no value has doesn't count" {
   expect coverage(`{code:3}`, `{amount:2}`) == :covered  // "1." and "1," have no room to finish.
   expect coverage(`{code:3}`, `{amount:3}`) == :not_covered
@@ -79,10 +96,18 @@ test "a comparison that runs out of work is undecided" {
 
 test "every pair of small templates agrees with trying each message" {
   pieces: List<Text> = ["1", ".", `{amount:3}`, `{code:2-2}`, `{code:3}`, `{text:1}`, `{text:3}`]
-  templates = model.joinings(pieces, 2).map(source => Wording.parse(source))
+  expect_agreement(pieces, model.texts("012a.~", 6))
+}
 
-  // These are as long as any that the templates produce, with a character of each sort.
-  messages = model.texts("012a.~", 6)
+test "so does every pair with names and digits" {
+  set_time_limit(120s)
+  pieces: List<Text> = ["a", " ", `{name:1}`, `{name:3}`, `{digits:2}`, `{code:2}`, `{text:3}`]
+  expect_agreement(pieces, model.texts("1abũ -~", 6))
+}
+
+// The messages are as long as any that two pieces produce, with a character of each sort.
+fn expect_agreement(pieces: [Text], messages: [Text]) {
+  templates = model.joinings(pieces, 2).map(source => Wording.parse(source))
   fitting = templates.map(
     template => Set.of(messages.filter(message => model.fits(template.parts, message)))
   )

@@ -1,7 +1,7 @@
 // How much of a message its sender can word freely, and whether that's enough to hide any message.
 //
-// Free text is uncontrolled, and so is a code, since its letters can spell a word. Amounts, dates,
-// digits, phones and times have no letters.
+// Free text is uncontrolled, and so are codes and names, since they can spell words. Amounts,
+// dates, digits, phones and times have no letters.
 part proofs/looseness
 
 import unicode
@@ -16,9 +16,9 @@ const max_per_fixed_letter = 3
 const letters_to_end_stretch = 2
 
 pub table Looseness     | reason: Literal {
-  too_much_uncontrolled | "Codes and free text add up to over 80 characters."
-  long_stretch          | "Codes and free text run for over 40 characters with no fixed word between them."
-  too_little_fixed_text | "Codes and free text have over 3 characters for each letter of fixed text."
+  too_much_uncontrolled | "Codes, names and free text add up to over 80 characters."
+  long_stretch          | "Codes, names and free text run for over 40 characters with no fixed word between them."
+  too_little_fixed_text | "Codes, names and free text have over 3 characters for each letter of fixed text."
 }
 
 // Returns each way in which the template is too loose to approve.
@@ -72,7 +72,7 @@ spec fn is_foreign(parts: [Part], passage: [Char]) -> Bool {
 
 spec fn can_spell(c: Char) -> Bool { c is not '0'..='9' | ',' | '.' | '/' }
 
-// The most characters that the template's codes and free text can hold.
+// The most characters that the template's codes, names and free text can hold.
 pub fn uncontrolled(parts: [Part]) -> Int {
   claim every message: Message {
     if fits(parts, message.chars) { chosen(parts, message.chars) <= result }
@@ -89,11 +89,11 @@ pub fn uncontrolled(parts: [Part]) -> Int {
 }
 
 fn uncontrolled_in(part: Part) -> Int {
-  if part is :blank(blank) and blank.kind is :code | :text { blank.max } else { 0 }
+  if part is :blank(blank) and blank.kind is :code | :text | :name { blank.max } else { 0 }
 }
 
-// Whether these parts can be read as one phrase, since any two fixed letters among them have a code
-// or free text between them.
+// Whether these parts can be read as one phrase, since any two fixed letters among them have a
+// code, a name or free text between them.
 spec fn is_unbroken(parts: [Part], from: Int, to: Int) -> Bool {
   0 <= from <= to <= parts.size and every first in from..to {
     every second in first + 1..to {
@@ -104,7 +104,9 @@ spec fn is_unbroken(parts: [Part], from: Int, to: Int) -> Bool {
   }
 }
 
-spec fn is_free(part: Part) -> Bool { part is :blank(blank) and blank.kind is :code | :text }
+spec fn is_free(part: Part) -> Bool {
+  part is :blank(blank) and blank.kind is :code | :text | :name
+}
 
 // Whether no unbroken stretch of a message has more chosen characters than this.
 pub spec fn stretches_are_within(parts: [Part], limit: Int) -> Bool {

@@ -51,7 +51,7 @@ test "splitting a blank up doesn't hide it" {
     `{time}`,
     "\u{3164}\u{3164}",
   )
-  words = (each(`{text:9}`, `{code:9}`) + gap).repeat(5)
+  words = (each(`{text:9}`, `{code:9}`, `{name:9}`) + gap).repeat(5)
   expect problems_of("A notice from your bank: {words}") == [:long_stretch]
 }
 

@@ -120,7 +120,7 @@ test "a loose template is caught, and says why" {
 test "a malformed template isn't saved" {
   with_server(() => {
     duka = open_shop("DUKA")
-    reply = duka.submit(`Dear {name}`)
+    reply = duka.submit(`Dear {customer}`)
     expect reply.status() == 400 and reply.text_at("error") == "unknown_kind"
     expect duka.client.post(duka.templates(), `{"text":"No category"}`).status() == 400
     expect duka.client.get(duka.templates()).int_at("templates.size") == 0
@@ -713,6 +713,17 @@ fn expect_verdicts(message: Str, passed: [Str], stopped: [Str]) {
   }
 }
 
+test "a name passes only as words of Latin letters" {
+  with_server(() => {
+    _ = open_shop("DUKA").add_approved(`Dear {name:25}, welcome.`)
+    expect_verdicts(
+      "Dear _, welcome.",
+      ["Wanjikũ Ng'ang'a", "Mary-Anne O’Brien", "JOSÉ"],
+      ["win at bit.ly/x9", "call 0712345678", "J. Kamau", "Ann×", "Анна", "Ann ", "Ann  Mwangi"],
+    )
+  })
+}
+
 test "a blank for digits passes only ASCII digits" {
   with_server(() => {
     _ = open_shop("DUKA").add_approved(`Your code is {digits:4-6}.`)
@@ -729,6 +740,7 @@ test "a blank is refused if it lacks a length that it needs, or has one that it 
     duka = open_shop("DUKA")
     for (text, code) in [
       (`Your code is {digits}.`, "bad_length"),
+      (`Dear {name:06}, welcome.`, "bad_length"),
       (`Call {phone:10} now`, "unwanted_length"),
       (`Come at {time:5}`, "unwanted_length"),
       (`Due {date:10}`, "date_with_length"),
@@ -762,12 +774,52 @@ test "a phone and a time pass only in their own forms, even after a restart" {
   })
 }
 
+const fees_notice = `Dear {name:25}, fees for {name:25} adm {digits:8} for term {digits:1} are KES `
+  + `{amount:9}. Paybill {digits:7}, account {code:8}.`
+
+test "a school fees notice isn't too loose" {
+  with_server(() => {
+    reply = open_shop("DUKA").submit(fees_notice)
+    expect reply.text_at("status") == "pending"
+    expect reply.json_at("analysis")
+      == `{"min_length":68,"max_length":144,"plain_sms_parts":1,"max_sms_parts":3,`
+        + `"uncontrolled_length":58,"uncontrolled_percent":41,"longest_uncontrolled_stretch":25,`
+        + `"problems":[]}`
+  })
+}
+
+test "names make a stretch, which a time doesn't end" {
+  with_server(() => {
+    duka = open_shop("DUKA")
+    text = `Dear {name:21} {time} {name:20}, welcome to our shop.`
+    loose = duka.submit(text)
+    expect loose.text_at("status") == "too_loose" and loose.int_at("analysis.problems.size") == 1
+    expect loose.text_at("analysis.problems.0.code") == "long_stretch"
+    expect duka.submit(text.replace("21", "20")).text_at("status") == "pending"
+  })
+}
+
+test "a name's SMS parts allow for any of its letters, but not for emoji" {
+  with_server(() => {
+    duka = open_shop("DUKA")
+    full = duka.submit(`Dear {name:39}, your parcel has arrived.`)
+    expect full.int_at("analysis.max_length") == 70 and full.int_at("analysis.max_sms_parts") == 1
+    over = duka.submit(`Dear {name:40}, your parcel has arrived.`)
+    expect over.int_at("analysis.max_sms_parts") == 2
+      and over.int_at("analysis.plain_sms_parts") == 1
+  })
+}
+
 test "a template skips review by its messages, whatever the kinds of its blanks" {
   with_server(() => {
     for at, (approved, submitted, status) in [
+      (`{text:20}`, `{name:20}`, "covered"),
       (`{code:6}`, `{digits:6}`, "covered"),
+      (`{name:20}`, `{name:9} {name:10}`, "covered"),
       (`{phone}`, `07{digits:8-8}`, "covered"),
       (`{digits:2}:{digits:2}`, `{time}`, "covered"),
+      (`{name:20}`, `{name:10} {name:10}`, "pending"),
+      (`{name:20}`, `{code:6}`, "pending"),
       (`{amount:6}`, `{digits:6}`, "pending"),
       (`{code:13}`, `{phone}`, "pending"),
       (`{phone}`, `07{digits:8}`, "pending"),
@@ -796,7 +848,7 @@ test "another kind of blank may still cover a revoked template, but is another w
 
 // Does all that a business can, with wordings that DUKA also uses in the tests below.
 fn Shop.look_around(self, foreign: Reply) {
-  for text in [receipt, narrower_receipt, saving, `{text:160}`, `{name}`] {
+  for text in [receipt, narrower_receipt, saving, `{text:160}`, `{customer}`] {
     _ = @submit(text)
     _ = @submit(text, "promotion")
   }

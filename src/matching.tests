@@ -52,7 +52,15 @@ test "blanks that could end anywhere don't take long" {
 
 test "every small template and message agree with the model" {
   pieces: List<Text> = ["1", ".", `{amount:3}`, `{code:2-3}`, `{text:2}`]
-  messages = model.texts("01a.", 5)
+  expect_agreement(pieces, model.texts("01a.", 5))
+}
+
+test "so do those with names and digits" {
+  pieces: List<Text> = ["a", " ", `{name:3}`, `{name:2-4}`, `{digits:2}`]
+  expect_agreement(pieces, model.texts("0aũ ", 5))
+}
+
+fn expect_agreement(pieces: [Text], messages: [Text]) {
   for template in model.joinings(pieces, 3) {
     parts = Wording.parse(template).parts
     for message in messages {

@@ -31,6 +31,7 @@ pub fn is_value(kind: Kind, value: Str) -> Bool {
     :digits => is_digits(value, 1, value.size)
     :phone => is_phone(value)
     :time => is_time(value)
+    :name => is_name(value)
   }
 }
 
@@ -66,6 +67,20 @@ fn is_phone(value: Str) -> Bool {
 fn is_time(value: Str) -> Bool {
   [hour, minute] = value.split(':').list() else return false
   is_digits(hour, 2, 2) and is_digits(minute, 2, 2) and hour <= "23" and minute <= "59"
+}
+
+fn is_name(value: Str) -> Bool {
+  words = value
+    .replace("-", " ")
+    .replace("'", " ")
+    .replace("’", " ")
+    .split(' ')
+    .map(word => word.char_list())
+  words.all(word => not word.is_empty() and word.all(c => is_letter(Int(c))))
+}
+
+fn is_letter(code: Int) -> Bool {
+  code is 0x41..=0x5a | 0x61..=0x7a | 0xc0..=0xd6 | 0xd8..=0xf6 | 0xf8..=0x17f
 }
 
 // Every way to join from one to `most` of these pieces.

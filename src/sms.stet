@@ -63,8 +63,8 @@ pub fn plain_parts(parts: [Part]) -> Int {
 
 const emoji: Char = '🙂'
 
-// With every blank full, and free text at its most costly. Any character of another blank
-// costs the same as a digit.
+// With every blank full, and free text and names at their most costly. Any character of another
+// blank costs the same as a digit.
 pub fn max_parts(parts: [Part]) -> Int {
   claim every message: Message {
     if fits(parts, message.chars) { parts_needed(message.chars) <= result }

@@ -34,7 +34,14 @@ test "a lone message holds 70 units of UTF-16, in which an escaped character tak
   expect parts_for("ũ" + "€".repeat(69)) == 1 and parts_for("\u{ffff}".repeat(70)) == 1
 }
 
-test "only free text can cost more than plain letters" {
+test "a name may need UTF-16, but never two units for a character" {
+  for (length, plain, most) in [(70, 1, 1), (71, 1, 2), (134, 1, 2), (160, 1, 3)] {
+    parts = Wording.parse("\{name:{length}}").parts
+    expect plain_parts(parts) == plain and max_parts(parts) == most
+  }
+}
+
+test "free text can cost more than plain letters, and a code can't" {
   with_text = Wording.parse("a".repeat(140) + `{text:20}`).parts
   expect plain_parts(with_text) == 1 and max_parts(with_text) == 3
 

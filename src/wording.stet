@@ -3,7 +3,7 @@ part proofs/wording
 
 import fnv
 import server/store
-import ./blank { Blank, Kind, Length, Scan }
+import ./blank { Blank, Kind, Length, Scan, is_name_letter }
 
 // About ten SMS parts.
 pub const max_message_length = 1600
@@ -49,7 +49,7 @@ pub table WordingError | reason: Literal {
   too_long             | "could make a message of over 1,600 characters"
   stray_brace          | `has a brace with no partner (write {{ or }} for a brace in fixed text)`
   unprintable          | "has a control character, a direction mark or U+FFFD"
-  unknown_kind         | "has a blank that isn't an amount, a date, a code, text, digits, a phone or a time"
+  unknown_kind         | "has a blank that isn't an amount, a date, a code, text, digits, a phone, a time or a name"
   bad_length           | `has a blank that needs a length from 1 to 160, with no leading zero, as in {text:20} or {code:4-6}`
   date_with_length     | `has a date with a length (write {date})`
   unwanted_length      | `has a phone or a time with a length (write {phone} or {time})`
@@ -193,10 +193,12 @@ fn Part.filled(self, free_text: FreeChar) -> List<Char> {
   }
 }
 
-// A code gets letters, so that the message is also as uncontrolled as any.
+// A code gets letters, so that the message is also as uncontrolled as any. So does a name, which in
+// place of an emoji gets a letter from outside the GSM alphabet, as that's the most it can cost.
 fn filler(kind: Kind, free_text: FreeChar) -> Char {
   match kind {
     :text => free_text
+    :name => if is_name_letter(free_text) { free_text } else { 'ũ' }
     :code => 'A'
     :amount | :date | :digits | :phone | :time => '1'
   }

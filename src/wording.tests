@@ -11,6 +11,7 @@ test "each way to write a blank" {
 
   expect Wording.parse(`{digits:6}{digits:4-6}{phone}{time}`).parts
     == [blank(:digits, 1, 6), blank(:digits, 4, 6), blank(:phone, 10, 13), blank(:time, 5, 5)]
+  expect Wording.parse(`{name:25}{name:2-9}`).parts == [blank(:name, 1, 25), blank(:name, 2, 9)]
 }
 
 test "a doubled brace is fixed text" {
@@ -20,7 +21,7 @@ test "a doubled brace is fixed text" {
 test "a bad template says what's wrong" {
   expect Wording.parse("") fails :empty
   for source in [`{`, `a}`, `{date`, `{date}}`] { expect Wording.parse(source) fails :stray_brace }
-  for source in [`{}`, `{name}`, `{Text:5}`] { expect Wording.parse(source) fails :unknown_kind }
+  for source in [`{}`, `{link}`, `{Text:5}`] { expect Wording.parse(source) fails :unknown_kind }
   for source in ["\t", "\u{202e}", "\u{fffd}"] { expect Wording.parse(source) fails :unprintable }
   expect Wording.parse(`{date:10}`) fails :date_with_length
   for source in [`{phone:10}`, `{phone:10-13}`, `{time:5}`, `{time:}`] {
@@ -43,7 +44,7 @@ test "a blank needs a length in range" {
     ":1-2-3",
     ":99999999999999999999",
   )
-  expect Wording.parse("\{{each("code", "digits")}{lengths}}") fails :bad_length
+  expect Wording.parse("\{{each("code", "digits", "name")}{lengths}}") fails :bad_length
 }
 
 test "the limit is on the longest message, in characters" {
@@ -54,7 +55,7 @@ test "the limit is on the longest message, in characters" {
 test "blanks of every kind count toward the 40, and any other fault is reported first" {
   forty = `{amount:4}{date}{code:4}{text:4}{{}}`.repeat(10)
   expect Wording.parse(forty) succeeds
-  for extra in [`{code:1}`, `{digits:1}`, `{phone}`, `{time}`] {
+  for extra in [`{code:1}`, `{digits:1}`, `{phone}`, `{time}`, `{name:1}`] {
     expect Wording.parse(forty + extra) fails :too_many_blanks
   }
 

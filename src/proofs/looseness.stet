@@ -76,7 +76,7 @@ spec fn ends_stretch(parts: [Part], at: Int) -> Bool {
   0 <= at < parts.size and is_fixed_letter(parts[at]) and letters_before(parts, at) >= 1
 }
 
-// Whether there's a fixed letter at `at`, and no code or free text from there up to `done`.
+// Whether there's a fixed letter at `at`, and no uncontrolled blank from there up to `done`.
 spec fn is_open_letter(parts: [Part], at: Int, done: Int) -> Bool {
   0 <= at < done <= parts.size
     and is_fixed_letter(parts[at])
