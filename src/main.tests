@@ -101,7 +101,7 @@ test "a submitted template is measured, and waits for review" {
     expect reply.json_at("analysis")
       == `{"min_length":44,"max_length":75,"plain_sms_parts":1,"max_sms_parts":2,`
         + `"uncontrolled_length":28,"uncontrolled_percent":38,"longest_uncontrolled_stretch":20,`
-        + `"problems":[]}`
+        + `"problems":[],"warnings":["link"]}`
 
     kill()
     start([])
@@ -784,7 +784,7 @@ test "a school fees notice isn't too loose" {
     expect reply.json_at("analysis")
       == `{"min_length":68,"max_length":144,"plain_sms_parts":1,"max_sms_parts":3,`
         + `"uncontrolled_length":58,"uncontrolled_percent":41,"longest_uncontrolled_stretch":25,`
-        + `"problems":[]}`
+        + `"problems":[],"warnings":[]}`
   })
 }
 

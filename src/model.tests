@@ -1,7 +1,7 @@
 // A slow, plain version of the rules in README.md, for tests to compare the real one with. It calls
 // none of the real code.
 import time
-import ./blank { Kind }
+import ./blank { Blank, Kind }
 import ./wording { Part }
 
 // Tries every way of cutting the message up.
@@ -81,6 +81,38 @@ fn is_name(value: Str) -> Bool {
 
 fn is_letter(code: Int) -> Bool {
   code is 0x41..=0x5a | 0x61..=0x7a | 0xc0..=0xd6 | 0xd8..=0xf6 | 0xf8..=0x17f
+}
+
+// A character of a message, and whether a blank supplied it.
+pub data Marked { c: Char, is_supplied: Bool }
+
+// Every way to fill the blanks from this alphabet, and with a few dates, phones and times.
+pub fn fillings(parts: [Part], alphabet: Str) -> List<List<Marked>> {
+  first = parts.first() else return [[]]
+  values: List<Text> = match first {
+    :fixed(c) => ["{c}"]
+    :blank(Blank { kind: :date, .. }) => ["29/02/2028"]
+    :blank(Blank { kind: :phone, .. }) => ["0712345678", "+254112345678"]
+    :blank(Blank { kind: :time, .. }) => ["09:05"]
+    :blank(blank) => texts(alphabet, blank.max).filter(value => fits([first], value))
+  }
+
+  rests = fillings(parts[1..], alphabet)
+  values.flat_map(value => {
+    marked = value.chars.map(c => Marked { c, is_supplied: first is :blank(_) })
+    rests.map(rest => marked + rest)
+  })
+}
+
+pub fn has_supplied_link(message: [Marked]) -> Bool {
+  message.split_where(marked => marked.c is ' ' | '\n' | '\r').any(run => {
+    var is_link = false
+    for at in 1..run.size {
+      if run[at - 1].c == '.' and run[at].c is 'a'..='z' | 'A'..='Z' { is_link = true }
+    }
+
+    is_link and run.any(marked => marked.is_supplied)
+  })
 }
 
 // Every way to join from one to `most` of these pieces.

@@ -7,6 +7,7 @@ import ./objections { EarlierObjection }
 import ./sms
 import ./state { State, TemplateKey }
 import ./template { Category, Objection, Signature, Status, Template }
+import ./warnings { Warning }
 import ./wording { Message, Part, fits }
 
 pub data TemplateReply {
@@ -92,6 +93,7 @@ pub data Analysis {
   uncontrolled_percent: Int,
   longest_uncontrolled_stretch: Int,
   problems: List<Problem>,
+  warnings: List<Warning>,
 }
 
 // Whether the message is within all that this analysis told the reviewer.
@@ -117,6 +119,7 @@ fn Analysis.new(parts: [Part]) -> Analysis {
     longest_uncontrolled_stretch: looseness.longest_stretch(parts),
     problems: looseness.problems(parts)
       .map(found => Problem { code: found.name, message: found.reason }),
+    warnings: warnings.of(parts),
   }
 }
 

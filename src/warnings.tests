@@ -1,0 +1,45 @@
+import ./model
+import ./wording { Wording }
+
+fn warns(source: Str, warning: Warning) -> Bool { of(Wording.parse(source).parts).has(warning) }
+
+test "a link needs a dot, an ASCII letter right after it, and a blank in the same word" {
+  for source in [`a.b{time}`, `{date}/a.b`, `Hi.{name:1}`, `.{code:1}`, `{text:1}{text:1}`] {
+    expect warns(source, :link)
+  }
+
+  for source in [
+    `a.b {time}`,
+    `a.ũ{time}`,
+    `a.{digits:4}`,
+    `{amount:9}a`,
+    `{name:9}.`,
+    `a{text:1}`,
+  ] {
+    expect not warns(source, :link)
+  }
+}
+
+test "only a plain space or a line break ends a link" {
+  expect not warns("duka.com" + each(" ", "\n", "\r") + `{digits:4}`, :link)
+  expect warns("duka.com" + each(",", "\u{a0}", "\u{200b}") + `{digits:4}`, :link)
+}
+
+test "every small template's link warning agrees with trying each filling" {
+  pieces: List<Text> = [
+    "a",
+    ".",
+    " ",
+    `{text:1}`,
+    `{text:2-2}`,
+    `{code:1}`,
+    `{name:3}`,
+    `{amount:3}`,
+    `{time}`,
+  ]
+
+  for source in model.joinings(pieces, 3) + model.joinings(pieces[..5], 4) {
+    fillings = model.fillings(Wording.parse(source).parts, "1a. ")
+    expect warns(source, :link) == fillings.any(filling => model.has_supplied_link(filling))
+  }
+}
