@@ -100,6 +100,19 @@ A template is too loose if its uncontrolled characters:
 - run for over 40 without two fixed letters between blanks (`longest_uncontrolled_stretch`), or
 - number over 3 for each letter of its fixed text.
 
+`analysis.warnings` tells the reviewer what the blanks could make. It lists those that apply, in this
+order, and changes no status, signature or check.
+
+| Warning | Some way of filling the blanks makes |
+|-|-|
+| `link` | A link of which a blank supplies at least one character. A link is a whole run of characters between spaces, line breaks or the message's ends, in which a dot is directly followed by an ASCII letter |
+| `phone_number` | Ten or more ASCII digits in a row, of which a blank supplies at least one |
+
+So `bit.ly/{digits:4}` and `0{amount:9}` get a warning, and a link or a number that's wholly fixed text
+doesn't. A template with no warning still needs reading. A name can say something misleading, such as
+"your account is blocked". A spaced-out number, such as `0712 345 678`, isn't noticed, and nor is a
+disguised link, such as `bit dot ly`.
+
 ## What's proved, and what's tested
 
 **Proved,** for every input, trusting the library that stores the rows:

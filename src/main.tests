@@ -101,7 +101,7 @@ test "a submitted template is measured, and waits for review" {
     expect reply.json_at("analysis")
       == `{"min_length":44,"max_length":75,"plain_sms_parts":1,"max_sms_parts":2,`
         + `"uncontrolled_length":28,"uncontrolled_percent":38,"longest_uncontrolled_stretch":20,`
-        + `"problems":[],"warnings":["link"]}`
+        + `"problems":[],"warnings":["link","phone_number"]}`
 
     kill()
     start([])
@@ -759,6 +759,7 @@ test "a phone and a time pass only in their own forms, even after a restart" {
       shown = duka.client.get(path)
       expect shown.int_at("analysis.min_length") == 32 and shown.int_at("analysis.max_length") == 35
       expect shown.int_at("analysis.uncontrolled_length") == 0
+      expect shown.json_at("analysis.warnings") == `["phone_number"]`
 
       expect_verdicts("Rider _ comes at 00:00.", ["0712345678"], [])
       expect_verdicts("Rider _ comes at 23:59.", ["+254712345678"], [])
@@ -841,6 +842,31 @@ test "another kind of blank may still cover a revoked template, but is another w
     again = duka.submit(`Your code is {digits:1-6}.`)
     expect again.text_at("status") == "pending" and again.int_at("earlier_objections.size") == 1
     expect again.text_at("earlier_objections.0.id") == id_in(paths[0])
+  })
+}
+
+// ## Warnings
+
+test "a reviewer is warned of the links and phone numbers that blanks can make" {
+  with_server(() => {
+    duka = open_shop("DUKA")
+    for (text, warnings) in [
+      (`Dear {text:25}, welcome.`, `["link","phone_number"]`),
+      (`Dear {text:9}, welcome.`, `["link"]`),
+      (`See bit.ly/{digits:4} today`, `["link"]`),
+      (`Visit {name:9}.com today`, `["link"]`),
+      (`Visit duka{text:1}com today`, `["link"]`),
+      (`Pay KES {amount:10} today`, `["phone_number"]`),
+      (`Call 0{amount:9} today`, `["phone_number"]`),
+      (`Ref {digits:5}{digits:5} today`, `["phone_number"]`),
+      (`Ref {digits:5}-{digits:5} today`, "[]"),
+      (`Grade {text:1} today`, "[]"),
+      (`Pay Ksh.{amount:9} by {date}.`, "[]"),
+      (`Dear {name:25}, see duka.co.ke or call 0712345678.`, "[]"),
+    ] {
+      reply = duka.submit(text)
+      expect reply.text_at("status") == "pending" and reply.json_at("analysis.warnings") == warnings
+    }
   })
 }
 

@@ -115,6 +115,12 @@ pub fn has_supplied_link(message: [Marked]) -> Bool {
   })
 }
 
+pub fn has_supplied_number(message: [Marked]) -> Bool {
+  message
+    .split_where(marked => marked.c is not '0'..='9')
+    .any(run => run.size >= 10 and run.any(marked => marked.is_supplied))
+}
+
 // Every way to join from one to `most` of these pieces.
 pub fn joinings(pieces: [Text], most: Int) -> List<Text> {
   var all = List<Text>(), last: List<Text> = [""]

@@ -1,11 +1,13 @@
 // What a reviewer should know that a template's blanks could make. Nothing is decided by these.
+import ./blank { Blank }
 import ./wording { Part }
 
-pub type Warning = link
+pub type Warning = link | phone_number
 
 pub fn of(parts: [Part]) -> List<Warning> {
   var found = List<Warning>()
   if can_make_link(parts) { found.push(:link) }
+  if can_make_phone_number(parts) { found.push(:phone_number) }
   found
 }
 
@@ -42,6 +44,55 @@ fn Word.after(self, part: Part) -> Word {
         or (@ends_in_dot and blank.kind is :code | :name | :text)
         or (blank.kind is :text and blank.max >= 2),
       ends_in_dot: blank.kind is :text,
+    }
+  }
+}
+
+// ## Phone numbers
+
+const phone_number_length = 10
+
+fn can_make_phone_number(parts: [Part]) -> Bool {
+  var row = Row {}
+  for part in parts {
+    if row.continued_into(part).is_phone_number() { return true }
+    row = row.after(part)
+  }
+
+  false
+}
+
+// The longest row of digits that the parts so far can end in. There's no need to count past ten.
+data Row { length: RowLength = 0, has_blank: Bool = false }
+type RowLength = Int where 0 <= it <= phone_number_length
+
+fn Row.is_phone_number(self) -> Bool { @has_blank and @length == phone_number_length }
+
+fn Row.continued_into(self, part: Part) -> Row {
+  added = leading_digits(part)
+  Row {
+    length: min(@length + added, phone_number_length),
+    has_blank: @has_blank or (part is :blank(_) and added > 0),
+  }
+}
+
+fn Row.after(self, part: Part) -> Row {
+  match part {
+    :blank(Blank { kind: :date, .. }) => Row { length: 4, has_blank: true }
+    :blank(Blank { kind: :time, .. }) => Row { length: 2, has_blank: true }
+    else => if leading_digits(part) == 0 { Row {} } else { @continued_into(part) }
+  }
+}
+
+// The most digits that a part can begin with. But for a date or a time, they can be all of it.
+fn leading_digits(part: Part) -> u8 {
+  match part {
+    :fixed(c) => if c is '0'..='9' { 1 } else { 0 }
+    :blank(blank) => match blank.kind {
+      :amount | :code | :text | :digits => blank.max
+      :phone => 12
+      :date | :time => 2
+      :name => 0
     }
   }
 }

@@ -43,3 +43,36 @@ test "every small template's link warning agrees with trying each filling" {
     expect warns(source, :link) == fillings.any(filling => model.has_supplied_link(filling))
   }
 }
+
+test "a phone number needs ten ASCII digits in a row, and a blank to supply one" {
+  for source in [`{phone}`, `{code:10}`, `{date}123456`, `12345678{time}`, `0712345678{text:1}`] {
+    expect warns(source, :phone_number)
+  }
+
+  for source in [`{code:9}`, `{date}12345`, `1234{date}1234`, `0712345678{name:9}`, `٠{digits:9}`] {
+    expect not warns(source, :phone_number)
+  }
+}
+
+test "every small template's phone number warning agrees with trying each filling" {
+  pieces: List<Text> = [
+    "1",
+    "1234",
+    "1234567",
+    "-",
+    `{digits:3}`,
+    `{amount:3}`,
+    `{code:1}`,
+    `{text:2-2}`,
+    `{name:1}`,
+    `{date}`,
+    `{time}`,
+    `{phone}`,
+  ]
+
+  for source in model.joinings(pieces, 3) + model.joinings(pieces[2..5] + pieces[8..11], 4) {
+    fillings = model.fillings(Wording.parse(source).parts, "1a.")
+    expect warns(source, :phone_number)
+      == fillings.any(filling => model.has_supplied_number(filling))
+  }
+}
