@@ -17,7 +17,10 @@ fn token_of(name: Str) -> Text { "{name}-0123456789abcdef" }
 
 fn with_server(scene: fn()) { with_server_on([], scene) }
 
-fn with_server_on(files: [(Str, [u8])], scene: fn()) {
+// `stored` is what's in the data folder at the start.
+fn with_server_on(stored: [(Str, [u8])], scene: fn()) {
+  names = stored.map(((name, _)) => "data/{name}")
+  files = List.filled_by(names.size, at => (names[at][..], stored[at].1))
   reviewers = ["amina", "otieno", "wanjiru"].map(name => "{name}:{token_of(name)}").join(",")
   tokens = [
     "ADMIN_TOKENS=root:{token_of("root")}",
@@ -685,8 +688,7 @@ test "a template of over 40 blanks is refused, even if an approval covers it" {
 const old_data = embed "old_data/"
 
 test "templates from before the limits still open, can be decided on, and pass messages" {
-  names = old_data.map(((name, _)) => "data/{name}")
-  with_server_on(List.filled_by(names.size, at => (names[at][..], old_data[at].1[..])), () => {
+  with_server_on(old_data, () => {
     page = staff("amina").get("/senders/DUKA/templates")
     padded = "/senders/DUKA/templates/{page.text_at("templates.1.id")}"
     dates = "/senders/DUKA/templates/{page.text_at("templates.2.id")}"
@@ -867,6 +869,29 @@ test "a reviewer is warned of the links and phone numbers that blanks can make" 
       reply = duka.submit(text)
       expect reply.text_at("status") == "pending" and reply.json_at("analysis.warnings") == warnings
     }
+  })
+}
+
+// A build from before names and warnings wrote this, with one template approved for DUKA.
+const data_before_warnings = embed "data_before_warnings/"
+
+test "a template from before the warnings has them, and is otherwise as it was" {
+  with_server_on(data_before_warnings, () => {
+    key = staff("root").post("/senders/DUKA/key", "").text_at("key")
+    duka = Shop { sender: "DUKA", client: with_key("DUKA", key) }
+    page = duka.client.get(duka.templates())
+    id = page.text_at("templates.0.id")
+    expect page.text_at("templates.0.text") == `Dear {text:25}, welcome.`
+    expect page.text_at("templates.0.status") == "approved"
+    expect page.json_at("templates.0.analysis")
+      == `{"min_length":16,"max_length":40,"plain_sms_parts":1,"max_sms_parts":1,`
+        + `"uncontrolled_length":25,"uncontrolled_percent":63,"longest_uncontrolled_stretch":25,`
+        + `"problems":[],"warnings":["link","phone_number"]}`
+    expect approval_of("DUKA", "Dear win at bit.ly/x9, welcome.") == "{duka.templates()}/{id}"
+
+    tighter = duka.submit(`Dear {name:25}, welcome.`)
+    expect tighter.text_at("status") == "covered" and tighter.text_at("covered_by") == id
+    expect tighter.json_at("analysis.warnings") == "[]"
   })
 }
 
