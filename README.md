@@ -87,7 +87,10 @@ or length differs.
 A revocation takes back just one approval. Its reply has `still_covered_by` if that stops nothing: the id
 of the sender's oldest template, in either category, that's still approved and alone covers every message
 of the revoked one. An approval that passes only some of the messages isn't named. One that takes too
-much work to compare may be passed over (see NOTES.md), but never one of the same wording.
+much work to compare may be passed over (see NOTES.md), but never one of the same wording. The search
+stops after 5 seconds, or if the server has no room for the work. The revocation is then still saved, and
+its reply has `"search_cut_short": true`, so a missing `still_covered_by` is no answer. No other reply has
+that field.
 
 A template's `analysis` has its messages' `min_length` and `max_length` in characters, and how many SMS
 parts the longest takes: `plain_sms_parts` if names and free text are ASCII letters, and `max_sms_parts`

@@ -7,7 +7,7 @@ import server/access_test { Customer }
 import server/request_search
 import server/scenarios {
   Reply, TestClient, anonymous, as_user, checkpoint, count_writes_containing, kill, move_clock,
-  power_loss, start, wait,
+  power_loss, set_disk_fault, start, wait,
 }
 import server/two_worlds
 
@@ -654,6 +654,31 @@ test "whatever fails, a revocation's retry names the approval that was left" {
   })
 }
 
+test "a revocation whose search runs out of time is saved, and only its own reply says so" {
+  with_server(() => {
+    duka = open_shop("DUKA")
+    paths = duka.add_all_approved([your_code, wider_code])
+
+    // The search's 5 seconds pass while the revocation waits for another change to be saved.
+    set_disk_fault(:slow(6s))
+    (_, reply) = tasks.all(
+      () => duka.submit(sale),
+      () => {
+        wait(100ms)
+        revoke("amina", paths[0])
+      },
+    )
+
+    set_disk_fault(:ok)
+    expect reply.json_at("search_cut_short") == "true" and still_covered_by(reply) is none
+
+    power_loss()
+    start([])
+    shown = duka.client.get(paths[0])
+    expect shown.text_at("status") == "revoked" and not shown.contains("search_cut_short")
+  })
+}
+
 // ## A template's size
 
 test "a length that begins with a zero is refused" {
@@ -838,7 +863,8 @@ test "another kind of blank may still cover a revoked template, but is another w
   with_server(() => {
     duka = open_shop("DUKA")
     paths = duka.add_all_approved([`Your code is {digits:6}.`, your_code])
-    expect still_covered_by(revoke("amina", paths[0])) == id_in(paths[1])
+    revoked = revoke("amina", paths[0])
+    expect still_covered_by(revoked) == id_in(paths[1]) and not revoked.contains("search_cut_short")
     _ = revoke("amina", paths[1])
 
     again = duka.submit(`Your code is {digits:1-6}.`)
@@ -1105,6 +1131,7 @@ fn decide_in_both(edit entries: List<Entry>, at: Int, verb: Verb, reviewer: Str)
   }
 
   expect reply.status() == expected
+  expect not reply.contains("search_cut_short")
   if expected != 200 { return }
 
   if verb is not :approve { entry.objection_json = reply.json_at("objection") }

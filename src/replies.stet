@@ -19,6 +19,7 @@ pub data TemplateReply {
   status: StatusName,
   covered_by: Text?,
   still_covered_by: Text? = none,  // only in the reply to a revocation
+  search_cut_short: Bool? = none,  // only there too, and never false
   signatures: List<Signature>,
   objection: Objection?,
   earlier_objections: List<EarlierObjection>?,
@@ -43,7 +44,7 @@ pub fn TemplateReply.new(state: State, key: TemplateKey, template: Template) -> 
     and result.analysis.uncontrolled_length == looseness.uncontrolled(parts)
     and result.analysis.longest_uncontrolled_stretch == looseness.longest_stretch(parts)
 
-  claim result.still_covered_by is none
+  claim result.still_covered_by is none and result.search_cut_short is none
   claim (result.earlier_objections is not none) == (template.status is :pending)
   claim if result.earlier_objections is some(list) {
     objections.is_listing(state, key.0, parts, list)

@@ -99,6 +99,7 @@ fn decide(reviewer: Reviewer, request: Request, key: TemplateKey, decision: Deci
       }
 
       reply.still_covered_by = cover.id
+      if search.has_given_up { reply.search_cut_short = true }
     }
 
     http.json_of(200, reply)

@@ -7,7 +7,15 @@ import unix
 import web
 
 data Registered is Json { sender: Text, key: Text }
-data Template is Json { id: Text, status: Text, sender: Text, still_covered_by: Text? }
+
+data Template is Json {
+  id: Text,
+  status: Text,
+  sender: Text,
+  still_covered_by: Text?,
+  search_cut_short: Bool?,
+}
+
 data Page is Json { templates: List<Template> }
 data Verdict is Json { passes: Bool }
 
@@ -72,9 +80,14 @@ fn revoke_among_contrived_approvals(business: Registered) {
   templates = tasks.map(texts, max_tasks: 10, text => submit(business, text))
   duplicate = submit(business, texts[0])
   _ = tasks.map(templates + [duplicate], max_tasks: 10, template => approve(template))
-  if decide(templates[0], "revoke", `{"reason":"No"}`).still_covered_by != duplicate.id {
-    panic("a revocation doesn't name a duplicate")
-  }
+  revoked = decide(templates[0], "revoke", `{"reason":"No"}`)
+  if revoked.still_covered_by != duplicate.id { panic("a revocation doesn't name a duplicate") }
+  if revoked.search_cut_short != true { panic("a revocation doesn't say that it was cut short") }
+
+  shown =
+    client(business.key).get_json<Template>("/senders/{revoked.sender}/templates/{revoked.id}")
+  if shown.status != "revoked" { panic("a revocation that was cut short isn't saved") }
+  if shown.search_cut_short is not none { panic("a template's route says that it was cut short") }
 }
 
 fn main() {
@@ -116,9 +129,9 @@ fn main() {
 
   wider = submit(duka, receipt + `9-{amount:3}`)
   approve(wider)
-  if decide(batches[9][498], "revoke", `{"reason":"No"}`).still_covered_by != wider.id {
-    panic("a revocation doesn't name a late approval")
-  }
+  revoked = decide(batches[9][498], "revoke", `{"reason":"No"}`)
+  if revoked.still_covered_by != wider.id { panic("a revocation doesn't name a late approval") }
+  if revoked.search_cut_short is not none { panic("an ordinary search is cut short") }
 
   revoke_among_contrived_approvals(register("SOKO"))
 
