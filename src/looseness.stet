@@ -70,7 +70,7 @@ spec fn is_foreign(parts: [Part], passage: [Char]) -> Bool {
   }
 }
 
-spec fn can_spell(c: Char) -> Bool { c is not '0'..='9' | ',' | '.' | '/' }
+spec fn can_spell(c: Char) -> Bool { c is not '0'..='9' | ',' | '.' | '/' | '+' | ':' }
 
 // The most characters that the template's codes, names and free text can hold.
 pub fn uncontrolled(parts: [Part]) -> Int {

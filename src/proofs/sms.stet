@@ -3,7 +3,9 @@ part of sms
 // ## A costlier message takes no fewer parts
 
 // Whether this character costs at least as much as `c`, and takes UTF-16 if `c` does.
-spec fn outweighs(costly: Char, c: Char) -> Bool { c == costly or costly == emoji or is_cheap(c) }
+spec fn outweighs(costly: Char, c: Char) -> Bool {
+  c == costly or costly == emoji or is_cheap(c) or (costly == 'ũ' and Int(c) <= 0xffff)
+}
 
 spec fn is_cheap(c: Char) -> Bool { is_basic(c) and not is_escaped(c) and Int(c) <= 0xffff }
 
@@ -80,7 +82,7 @@ proof fn no_more_parts(message: [Char], costly: [Char]) {
   no_further_parts(ours, theirs, message, costly, 0, 0)
 }
 
-// ## The longest message, with emoji for free text, stands for all the others
+// ## The longest message, with emoji for free text and ũ for names, stands for all the others
 
 proof fn longest_stands_for_all(parts: [Part], message: [Char]) {
   require fits(parts, message)

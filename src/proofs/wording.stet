@@ -53,11 +53,13 @@ proof fn ones_complete(scan: Scan, count: Int) {
 }
 
 proof fn letters_complete(scan: Scan, c: Char, count: Int) {
-  require scan is :code | :text, scan.next(c) is not none
+  require scan is :code | :text | :digits | :name(_),
+    scan.next(c) is some(next) and next.is_complete()
+  require count > 0 or scan.is_complete()
   claim scan.is_completed_by(repeated(c, count))
   decreases count
 
-  if count > 0 { letters_complete(scan, c, count - 1) }
+  if count > 0 and scan.next(c) is some(next) { letters_complete(next, c, count - 1) }
 }
 
 pub proof fn longest_value_is_allowed(part: Part, free_text: FreeChar) {
@@ -66,7 +68,7 @@ pub proof fn longest_value_is_allowed(part: Part, free_text: FreeChar) {
 
   if part is :blank(blank) {
     if blank.kind is :amount { ones_complete(blank.kind.start(), blank.max) }
-    if blank.kind is :code | :text {
+    if blank.kind is :code | :text | :digits | :name {
       letters_complete(blank.kind.start(), filler(blank.kind, free_text), blank.max)
     }
   }
@@ -80,4 +82,12 @@ pub proof fn longest_message_fits(parts: [Part], free_text: FreeChar) {
   if parts.is_empty() { return }
   longest_value_is_allowed(parts[0], free_text)
   longest_message_fits(parts[1..], free_text)
+  joined_fits(parts, longest_value(parts[0], free_text), longest_message(parts[1..], free_text))
+}
+
+pub proof fn joined_fits(parts: [Part], value: [Char], rest: [Char]) {
+  require not parts.is_empty(), parts[0].allows(value), fits(parts[1..], rest)
+  claim fits(parts, value + rest)
+
+  prove (value + rest)[..value.size] == value and (value + rest)[value.size..] == rest
 }
