@@ -1,22 +1,61 @@
 // What a reviewer should know that a template's blanks could make. Nothing is decided by these.
-import ./blank { Blank }
-import ./wording { Part }
+part proofs/warnings, proofs/links
+
+import ./blank { Blank, Scan, values_keep_to_their_alphabet }
+import ./wording { Part, fits, longest_message, longest_value, repeated }
 
 pub type Warning = link | phone_number
 
 pub fn of(parts: [Part]) -> List<Warning> {
+  claim result.has(:link) == blank_can_be_in_link(parts)
+
   var found = List<Warning>()
   if can_make_link(parts) { found.push(:link) }
   if can_make_phone_number(parts) { found.push(:phone_number) }
   found
 }
 
-// ## Links
-// Every blank can be filled without a space, so only fixed text has to end a word.
+// Lets a claim speak of every character of every message.
+spec data Position { message: List<Char>, at: Int }
 
+// Whether the message fits, in some way that has a blank supply its character at `at`. Once that
+// character has been passed, the rest only has to fit.
+spec fn supplies(parts: [Part], message: [Char], at: Int) -> Bool {
+  decreases parts.size
+
+  if at < 0 { return fits(parts, message) }
+  not parts.is_empty() and any cut in 0..=message.size {
+    parts[0].allows(message[..cut])
+      and (at >= cut or parts[0] is :blank(_))
+      and supplies(parts[1..], message[cut..], at - cut)
+  }
+}
+
+// ## Links
+
+pub spec fn blank_can_be_in_link(parts: [Part]) -> Bool {
+  any spot: Position {
+    is_in_link(spot.message, spot.at) and supplies(parts, spot.message, spot.at)
+  }
+}
+
+// Whether there's a dot and a letter, with no space or line break between them and this character.
+spec fn is_in_link(message: [Char], at: Int) -> Bool {
+  0 <= at < message.size and any dot in 0..message.size - 1 {
+    message[dot] == '.'
+      and message[dot + 1] is 'A'..='Z' | 'a'..='z'
+      and every between in min(at, dot)..=max(at, dot) { message[between] is not ' ' | '\n' | '\r' }
+  }
+}
+
+// Every blank can be filled without a space, so only fixed text has to end a word.
 fn can_make_link(parts: [Part]) -> Bool {
+  claim result == blank_can_be_in_link(parts) by { link_search_is_exact(parts) }
+
   var word = Word {}
-  for part in parts {
+  for done, part in parts {
+    invariant not word.is_link() and finds_link(parts, Word {}) == finds_link(parts[done..], word)
+
     word = word.after(part)
     if word.is_link() { return true }
   }

@@ -38,7 +38,7 @@ pub spec fn longest_value(part: Part, free_text: FreeChar) -> [Char] {
   }
 }
 
-spec fn repeated(c: Char, count: Int) -> [Char] {
+pub spec fn repeated(c: Char, count: Int) -> [Char] {
   claim result.size == max(count, 0) and every each in result { each == c }
 
   if count <= 0 { [] } else { [c] + repeated(c, count - 1) }
@@ -52,7 +52,7 @@ proof fn ones_complete(scan: Scan, count: Int) {
   if count > 0 and scan.next('1') is some(next) { ones_complete(next, count - 1) }
 }
 
-proof fn letters_complete(scan: Scan, c: Char, count: Int) {
+pub proof fn letters_complete(scan: Scan, c: Char, count: Int) {
   require scan is :code | :text | :digits | :name(_),
     scan.next(c) is some(next) and next.is_complete()
   require count > 0 or scan.is_complete()
