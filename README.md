@@ -129,8 +129,8 @@ disguised link, such as `bit dot ly`.
   only passed over if comparing the two templates runs out of work.
 - An approved template has a signature, and an approved promotion has two reviewers' signatures.
 - `uncontrolled_length` is exactly the most characters that a message can add to the fixed text, not
-  counting digits and `,` `.` `/`. `longest_uncontrolled_stretch` is exactly the most that it can add
-  within one stretch, where any two fixed letters have a code or free text between them.
+  counting digits and `,` `.` `/` `+` `:`. `longest_uncontrolled_stretch` is exactly the most that it can
+  add within one stretch, where any two fixed letters have a code, a name or free text between them.
 - A template that isn't covered is stopped just when one of its messages breaks a limit of looseness,
   and then no route makes it pending. No route approves a template that breaks one, even if it's already
   in the queue. The limits bound how much a sender can choose, but not what it says: a short scam fits
@@ -138,6 +138,8 @@ disguised link, such as `bit dot ly`.
 - No message is shorter than `min_length` or longer than `max_length`, and some message reaches
   `max_length`.
 - No message takes more than `max_sms_parts`, and some message takes that many.
+- A template shows `link` just when a blank can supply part of a link in a message that fits it, and
+  `phone_number` just when one can supply one of ten digits in a row.
 - No route rewords, relabels or removes a template, or approves one that was returned or revoked.
 - Just a pending template's reply has `earlier_objections`. Each item is one of its own sender's returned
   or revoked templates of that wording, as it's stored. They go by id, last first, and one is only left
@@ -152,27 +154,31 @@ disguised link, such as `bit dot ly`.
   the reply when it asks for one template (a 404 included), or to the contents of an item in its list.
   This stops at the handlers, which are trusted to pass on the sender that was admitted, and a time and
   an id that owe nothing to other senders.
-- Amounts and dates hold only digits and their punctuation, codes only ASCII letters and digits, and
-  free text no line break or control character.
+- Amounts, dates, phones and times hold only digits and their punctuation, `{digits}` only ASCII digits,
+  codes only ASCII letters and digits, names only their letters and what joins their words, and free text
+  no line break or control character.
 
 **Checked on every write:** only an admin changes a sender, only its own business submits its
 templates, only a reviewer decides, in their own name and with a time that's within a minute of the
 store's, and a sender has at most 5,000 templates.
 
 **Only tested:**
-- The rest of reading a template's text, such as refusing `{code:06}`, and the exact forms of amounts
-  and dates.
+- The rest of reading a template's text, such as refusing `{code:06}`, and the exact forms of amounts,
+  dates, names, phones and times.
 - Which characters count as fixed letters, the GSM alphabet, and how much an SMS part holds. The proofs
   above take those as given.
 - That comparing ordinary templates doesn't run out of work. They're drawn with up to ten blanks, where
-  amounts and codes take up to 15 characters and free text up to 40.
+  amounts, codes and digits take up to 15 characters, and names and free text up to 40.
 - That a sender's ids sort in the order of submission, so that the first is the oldest, and that the
   queue goes by `submitted_at`.
 - That a revocation's search isn't cut short among 5,000 ordinary approvals, that it allows for decisions
-  made meanwhile, and that the revocation is saved even if it is cut short.
+  made meanwhile, and that if it runs out of time, the revocation is saved and its reply has
+  `search_cut_short`. Lack of room takes the same path, but no test brings it about.
 - That a signature, a return and a revocation have the clock's own time, to the millisecond.
-- That templates saved before the limits on blanks and leading zeros still open and pass messages.
-- A reply's `status`, `problems` and `uncontrolled_percent`, and that `min_length` isn't too low.
+- That templates saved before the limits on blanks and leading zeros still open and pass messages,
+  and that one saved before the warnings keeps its status, its measures and its messages.
+- A reply's `status`, `problems` and `uncontrolled_percent`, the order of its `warnings`, and that
+  `min_length` isn't too low.
 - That the rest of what a business is sent tells it nothing of another's templates: which items are on
   which page, cursors, idempotency keys, and ids and times when the clock is reset. Scenes are played
   with and without the other's templates, and the replies compared. Another test shows that they don't

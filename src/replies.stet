@@ -44,6 +44,9 @@ pub fn TemplateReply.new(state: State, key: TemplateKey, template: Template) -> 
     and result.analysis.uncontrolled_length == looseness.uncontrolled(parts)
     and result.analysis.longest_uncontrolled_stretch == looseness.longest_stretch(parts)
 
+  claim result.analysis.warnings.has(:link) == warnings.blank_can_be_in_link(parts)
+    and result.analysis.warnings.has(:phone_number) == warnings.blank_can_be_in_phone_number(parts)
+
   claim result.still_covered_by is none and result.search_cut_short is none
   claim (result.earlier_objections is not none) == (template.status is :pending)
   claim if result.earlier_objections is some(list) {

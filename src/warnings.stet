@@ -1,5 +1,5 @@
 // What a reviewer should know that a template's blanks could make. Nothing is decided by these.
-part proofs/warnings, proofs/links
+part proofs/warnings, proofs/links, proofs/phone_numbers
 
 import ./blank { Blank, Scan, values_keep_to_their_alphabet }
 import ./wording { Part, fits, longest_message, longest_value, repeated }
@@ -8,6 +8,7 @@ pub type Warning = link | phone_number
 
 pub fn of(parts: [Part]) -> List<Warning> {
   claim result.has(:link) == blank_can_be_in_link(parts)
+  claim result.has(:phone_number) == blank_can_be_in_phone_number(parts)
 
   var found = List<Warning>()
   if can_make_link(parts) { found.push(:link) }
@@ -91,9 +92,33 @@ fn Word.after(self, part: Part) -> Word {
 
 const phone_number_length = 10
 
+pub spec fn blank_can_be_in_phone_number(parts: [Part]) -> Bool {
+  any spot: Position {
+    is_in_phone_number(spot.message, spot.at) and supplies(parts, spot.message, spot.at)
+  }
+}
+
+// Whether this character is one of ten or more digits in a row.
+spec fn is_in_phone_number(message: [Char], at: Int) -> Bool {
+  any from in 0..=at {
+    any to in at + 1..=message.size { is_phone_number(message, from, to) }
+  }
+}
+
+spec fn is_phone_number(message: [Char], from: Int, to: Int) -> Bool {
+  0 <= from
+    and from + 10 <= to <= message.size
+    and every digit in from..to { message[digit] is '0'..='9' }
+}
+
 fn can_make_phone_number(parts: [Part]) -> Bool {
+  claim result == blank_can_be_in_phone_number(parts) by { number_search_is_exact(parts) }
+
   var row = Row {}
-  for part in parts {
+  for done, part in parts {
+    invariant not row.is_phone_number()
+      and finds_number(parts, Row {}) == finds_number(parts[done..], row)
+
     if row.continued_into(part).is_phone_number() { return true }
     row = row.after(part)
   }
