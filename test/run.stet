@@ -99,6 +99,14 @@ fn main() {
     ("🙂".repeat(1600), "🙂".repeat(1600)),
     (`{date}`.repeat(40), "29/02/2028".repeat(40)),
     (`{amount:20-40}`.repeat(40), "1".repeat(1600)),
+    (
+      `Dear valued customer of our shop {name:40} and {name:40}`
+        + `{digits:50}{phone}{time}`.repeat(12)
+        + `{digits:160}`.repeat(2),
+      "Dear valued customer of our shop {"ũ".repeat(40)} and {"ũ".repeat(40)}"
+        + ("1".repeat(50) + "+25471234567823:59").repeat(12)
+        + "1".repeat(320),
+    ),
   ]
 
   for (text, _) in longest {
