@@ -116,6 +116,7 @@ fn can_make_phone_number(parts: [Part]) -> Bool {
 
   var row = Row {}
   for done, part in parts {
+    // The row is all that has to be remembered of the parts that are done.
     invariant not row.is_phone_number()
       and finds_number(parts, Row {}) == finds_number(parts[done..], row)
 

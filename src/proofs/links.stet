@@ -26,9 +26,6 @@ proof fn link_search_is_exact(parts: [Part]) {
 
   if finds_link(parts, Word {}) {
     link_example_is_real(parts, Word {})
-    spec example = link_example(parts, Word {})
-    spec spot = Position { message: example.message, at: example.at }
-    prove is_in_link(spot.message, spot.at) and supplies(parts, spot.message, spot.at)
   } else {
     prove every spot: Position {
       every dot in 0..spot.message.size {
@@ -51,7 +48,6 @@ proof fn link_is_found(parts: [Part], word: Word, rest: [Char], dot: Int, at: In
   decreases parts.size
 
   if parts.is_empty() or word.is_link() { return }
-  has_a_cut(parts, rest, at)
   prove every cut in 0..=rest.size {
     if is_cut_at(parts, rest, at, cut) { finds_link(parts[1..], word.after(parts[0])) }
   } by {
@@ -121,18 +117,7 @@ proof fn link_value_is_allowed(part: Part, word: Word, dot: Int) {
   wording.longest_value_is_allowed(part, 'a')
   if part is :blank(blank) and blank.kind is :text {
     wording.letters_complete(:text, '.', blank.max)
-    wording.letters_complete(:text, 'a', blank.max - 1)
-    prove (['.'] + repeated('a', blank.max - 1))[1..] == repeated('a', blank.max - 1)
   }
-}
-
-proof fn link_value_makes_link(part: Part, word: Word, rest: [Char], dot: Int, at: Int) {
-  require makes_link(word.after(part), rest, dot, at)
-
-  spec value = link_value(part, word, dot)
-  claim makes_link(word, value + rest, moved_dot(word, value, dot), moved(part, value, at))
-
-  link_value_is_allowed(part, word, dot)
 }
 
 proof fn link_example_is_real(parts: [Part], word: Word) {
@@ -152,6 +137,4 @@ proof fn link_example_is_real(parts: [Part], word: Word) {
   link_example_is_real(parts[1..], word.after(parts[0]))
   spec rest = link_example(parts[1..], word.after(parts[0]))
   link_value_is_allowed(parts[0], word, rest.dot)
-  link_value_makes_link(parts[0], word, rest.message, rest.dot, rest.at)
-  joined_supplies(parts, link_value(parts[0], word, rest.dot), rest.message, rest.at)
 }

@@ -26,7 +26,6 @@ proof fn number_search_is_exact(parts: [Part]) {
     spec example = number_example(parts, Row {})
     spec spot = Position { message: example.message, at: example.at }
     prove is_phone_number(spot.message, example.from, example.to)
-    prove is_in_phone_number(spot.message, spot.at) and supplies(parts, spot.message, spot.at)
   } else {
     prove every spot: Position {
       every from in 0..=spot.at {
@@ -51,7 +50,6 @@ proof fn number_is_found(parts: [Part], row: Row, rest: [Char], from: Int, to: I
   decreases parts.size
 
   if parts.is_empty() or row.continued_into(parts[0]).is_phone_number() { return }
-  has_a_cut(parts, rest, at)
   prove every cut in 0..=rest.size {
     if is_cut_at(parts, rest, at, cut) { finds_number(parts[1..], row.after(parts[0])) }
   } by {
@@ -152,21 +150,6 @@ proof fn most_digits_is_allowed(part: Part) {
   if part is :blank(blank) { wording.letters_complete(:code, '1', blank.max) }
 }
 
-proof fn most_digits_makes_number(part: Part, row: Row, rest: [Char], from: Int, to: Int, at: Int) {
-  require makes_number(row.after(part), rest, from, to, at)
-
-  spec value = most_digits(part)
-  claim makes_number(
-    row,
-    value + rest,
-    moved_start(part, from),
-    value.size + to,
-    moved(part, value, at),
-  )
-
-  most_digits_is_allowed(part)
-}
-
 proof fn number_example_is_real(parts: [Part], row: Row) {
   require finds_number(parts, row)
 
@@ -181,15 +164,8 @@ proof fn number_example_is_real(parts: [Part], row: Row) {
   if row.continued_into(parts[0]).is_phone_number() {
     wording.longest_message_fits(parts[1..], 'a')
     wording.joined_fits(parts, value, longest_message(parts[1..], 'a'))
-    prove (value + longest_message(parts[1..], 'a'))[..value.size] == value
-    prove (value + longest_message(parts[1..], 'a'))[value.size..]
-      == longest_message(parts[1..], 'a')
-    prove is_cut_at(parts, example.message, example.at, value.size)
     return
   }
 
   number_example_is_real(parts[1..], row.after(parts[0]))
-  spec rest = number_example(parts[1..], row.after(parts[0]))
-  most_digits_makes_number(parts[0], row, rest.message, rest.from, rest.to, rest.at)
-  joined_supplies(parts, value, rest.message, rest.at)
 }

@@ -9,21 +9,8 @@ spec fn is_cut_at(parts: [Part], message: [Char], at: Int, cut: Int) -> Bool {
     and supplies(parts[1..], message[cut..], at - cut)
 }
 
-proof fn has_a_cut(parts: [Part], message: [Char], at: Int) {
-  require supplies(parts, message, at), not parts.is_empty()
-  claim any cut in 0..=message.size { is_cut_at(parts, message, at, cut) }
-}
-
 // Where a blank supplies a character once a value is put before the rest, if one did at `at`. If
 // that was before the rest, it's now the value's last, or else is before the value too.
 spec fn moved(part: Part, value: [Char], at: Int) -> Int {
   if at >= 0 { value.size + at } else if part is :blank(_) { value.size - 1 } else { -1 }
-}
-
-proof fn joined_supplies(parts: [Part], value: [Char], rest: [Char], at: Int) {
-  require not parts.is_empty(), parts[0].allows(value), supplies(parts[1..], rest, at)
-  claim supplies(parts, value + rest, moved(parts[0], value, at))
-
-  prove (value + rest)[..value.size] == value and (value + rest)[value.size..] == rest
-  prove is_cut_at(parts, value + rest, moved(parts[0], value, at), value.size)
 }

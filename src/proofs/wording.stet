@@ -88,6 +88,4 @@ pub proof fn longest_message_fits(parts: [Part], free_text: FreeChar) {
 pub proof fn joined_fits(parts: [Part], value: [Char], rest: [Char]) {
   require not parts.is_empty(), parts[0].allows(value), fits(parts[1..], rest)
   claim fits(parts, value + rest)
-
-  prove (value + rest)[..value.size] == value and (value + rest)[value.size..] == rest
 }
