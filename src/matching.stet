@@ -90,7 +90,8 @@ fn add_place(parts: [Part], edit places: List<Place>, new: Place) {
 }
 
 // Whether this place plainly accepts all that the other does, as it has at least as much room.
-pub fn Place.subsumes(self, other: Place) -> Bool {
+// A call of it would double the time that a hard message takes, so it's inline.
+pub inline fn Place.subsumes(self, other: Place) -> Bool {
   @next == other.next and match (@open_blank, other.open_blank) {
     (none, none) => true
     (some(wide), some(narrow)) =>
