@@ -1,8 +1,10 @@
 # Notes
 
 ## Open questions
-- **Is a no-break space one of the "spaces" that end a link?** We say no: only U+0020, LF and CR end one. So `duka.com`, a no-break space and then a blank gets `link`. Counting other spaces would only take warnings away.
-- **Should `search_cut_short` also be set when one comparison runs out of work?** The ticket names just the 5 seconds and lack of room, so we say no. A contrived approval that's too hard to compare can therefore still be passed over with nothing in the reply to say so, unless it has the same wording.
+- **Should one call approve a covered promotion?** The ticket says that a reviewer's call approves a covered template, but rule 3 outranks it. So the first signature gets 200 and leaves the promotion `covered`, and a second reviewer's approves it. It's never in the queue, so that reviewer has to be told. If its cover is revoked in between, it lapses.
+- **Should a covered template that's too loose be approved?** Rule 4 says no, so it gets 409 `too_loose` and stays `covered`. A loose approval from an earlier release can cover such a template.
+- **Is one signature enough for a transactional template that a promotion covers?** We say yes, as the business declares the category. So once the promotion is revoked, those messages are reported as transactional. A reviewer who disagrees can't return the template, and should leave it unsigned.
+- **Should a covered template show `earlier_objections`, now that it can be approved?** The ticket doesn't ask for that, so it doesn't. A reviewer may therefore approve a wording that was once returned or revoked, and not be told.
 
 ## What must always hold
 1. A message passes only if it fits a template approved for its own sender: the fixed text matches exactly, and every blank obeys its type and length.
@@ -20,6 +22,8 @@
 13. If a template has no `link` warning, no blank supplies any part of a link in a message that fits it. Likewise for `phone_number` and ten digits in a row.
 14. Rules 1, 2, 4 and 5 hold for digits, names, phones and times as for the older blanks, and are checked as strongly.
 15. A saved template keeps its status and its measures when blanks or warnings are added. A warning changes no status, signature or check.
+16. Once a covered template is approved, revoking the approval that covered it stops none of its messages.
+17. Approving a covered template lets no message pass that was stopped just before, and changes no other template. So a lapsed template is never signed.
 
 ## Other rules
 The owner has settled these, as built:
@@ -32,9 +36,12 @@ The owner has settled these, as built:
 - A reply's timing may show shared load.
 - Free text and amounts may hold links and phone numbers, and long amounts aren't loose. The warnings tell the reviewer.
 - A revocation's search may stop after 5 seconds, or for lack of room. The revocation is still saved, and its reply has `"search_cut_short": true`, which no other reply has.
+- One comparison that runs out of work doesn't set `search_cut_short`. So a contrived approval that's too hard to compare can be passed over with no sign, unless it has the same wording.
+- Only U+0020, LF and CR end a link. A no-break space doesn't.
+- A reviewer may approve a covered template, which is then an approval like any other. "Oldest" still goes by submission.
 
 These are our own choices:
-- Coverage is decided once, at submission. A pending template stays in the queue even if one that covers it is approved later.
+- Coverage is decided once, at submission. A pending template stays in the queue even if one that covers it is approved later. A covered one lapses with the approval in its `covered_by`, even if another covers it too.
 - Coverage is tried before looseness, since a covered template adds no message to those that already pass.
 - Looseness is tested again at each signature. So a pending template that an earlier release let through gets 409 `too_loose`, and can only be returned. One that's already approved shows its `problems`, but passes messages until it's revoked.
 - If comparing two contrived templates takes too much work, the new one is treated as not covered.
