@@ -75,11 +75,7 @@ pub fn TemplateReply.new(state: State, key: TemplateKey, template: Template) -> 
 
 fn status_name(state: State, sender: Str, status: Status) -> StatusName {
   match status {
-    :covered(approval_id) => {
-      approval =
-        state.templates.get((sender, approval_id)) else panic("templates are never removed")
-      if approval.status is :approved { :covered } else { :lapsed }
-    }
+    :covered(_) => if state.is_still_covered(sender, status) { :covered } else { :lapsed }
     :too_loose => :too_loose
     :pending => :pending
     :approved => :approved

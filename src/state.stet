@@ -90,6 +90,13 @@ pub fn State.vouches_for(self, approval: TemplateKey, new: Wording, category: Ca
   @templates.get(approval) is some(template) and template.vouches_for(new, category)
 }
 
+// A lapsed template is still saved as covered, so only its cover's status tells the two apart.
+pub fn State.is_still_covered(self, sender: Str, status: Status) -> Bool {
+  :covered(approval_id) = status else return false
+  approval = @templates.get((sender, approval_id)) else panic("templates are never removed")
+  approval.status is :approved
+}
+
 pub State is saved_state.Stored {
   // A key may be replaced while a request that used it is still running.
   fn check_caller(self, user: saved_state.AppUser, _now: Moment) {
