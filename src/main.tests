@@ -921,6 +921,171 @@ test "a template from before the warnings has them, and is otherwise as it was" 
   })
 }
 
+// ## Approving a covered template
+
+const wide_otp = `Dear {text:25}, your code is {code:6}.`
+const tight_otp = `Dear {name:25}, your code is {digits:6}.`
+const otp = "Dear Wanjikũ, your code is 004217."
+const scam = "Dear win at bit.ly/x9, your code is BETNOW."
+
+// Returns the paths of a wide approval, and of a tight template that it covers.
+fn Shop.add_wide_and_tight(self, category: Str = "transactional") -> (Text, Text) {
+  wide = @add_approved(wide_otp, category)
+  (wide, @add_covered(tight_otp, wide, category))
+}
+
+fn Shop.add_covered(self, text: Str, cover: Str, category: Str = "transactional") -> Text {
+  reply = @submit(text, category)
+  expect reply.text_at("status") == "covered" and reply.text_at("covered_by") == id_in(cover)
+  "{@templates()}/{reply.text_at("id")}"
+}
+
+fn status_of(path: Str) -> Text { staff("amina").get(path).text_at("status") }
+fn queue_size() -> Int { staff("amina").get("/queue").int_at("templates.size") }
+
+fn conflict_in(reply: Reply) -> Text {
+  expect reply.status() == 409
+  reply.text_at("error")
+}
+
+test "a reviewer approves a covered template, and nothing else changes" {
+  with_server(() => {
+    duka = open_shop("DUKA")
+    (wide, tight) = duka.add_wide_and_tight()
+    (wide_before, tight_before) = (duka.client.get(wide), duka.client.get(tight))
+    expect queue_size() == 0
+
+    wait(1h)
+    reply = approve("amina", tight)
+    expect reply.status() == 200 and reply.text_at("status") == "approved"
+    expect reply.int_at("signatures.size") == 1 and not reply.contains("covered_by")
+    expect reply.text_at("signatures.0.reviewer") == "reviewer:amina"
+    for field in ["id", "text", "category", "submitted_at", "analysis"] {
+      expect reply.json_at(field) == tight_before.json_at(field)
+    }
+
+    expect queue_size() == 0 and duka.client.get(wide).body == wide_before.body
+    expect approval_of("DUKA", otp) == wide
+    for reviewer in ["amina", "otieno"] {
+      expect conflict_in(approve(reviewer, tight)) == "not_pending"
+    }
+  })
+}
+
+// Moves DUKA from the wide template to the tight one, and expects no break in its service.
+fn move_to_tight(wide: Str, tight: Str) {
+  expect approve("amina", tight).text_at("status") == "approved"
+  expect approval_of("DUKA", scam) == wide
+  expect still_covered_by(revoke("amina", wide)) is none
+  for _ in 0..2 {
+    expect status_of(tight) == "approved"
+    expect approval_of("DUKA", otp) == tight and approval_of("DUKA", scam) is none
+    power_loss()
+    start([])
+  }
+}
+
+test "once approved, a covered template outlives its cover, and passes only its own messages" {
+  with_server(() => {
+    (wide, tight) = open_shop("DUKA").add_wide_and_tight()
+    move_to_tight(wide, tight)
+  })
+}
+
+test "a covered template that nobody approved lapses, even if a new approval would cover it" {
+  with_server(() => {
+    duka = open_shop("DUKA")
+    (wide, tight) = duka.add_wide_and_tight()
+    text = `Dear {name:20}, your code is {digits:4}.`
+    third = duka.add_covered(text, wide)
+    move_to_tight(wide, tight)
+
+    expect status_of(third) == "lapsed" and conflict_in(approve("amina", third)) == "not_pending"
+    _ = duka.add_covered(text, tight)
+  })
+}
+
+test "a covered template's own approval can be revoked, and that's final" {
+  with_server(() => {
+    duka = open_shop("DUKA")
+    (wide, tight) = duka.add_wide_and_tight()
+    _ = approve("amina", tight)
+    revoked = revoke("amina", tight)
+    expect revoked.text_at("status") == "revoked" and still_covered_by(revoked) == id_in(wide)
+    expect approval_of("DUKA", otp) == wide
+    expect conflict_in(approve("amina", tight)) == "not_pending"
+
+    _ = revoke("amina", wide)
+    again = duka.submit(tight_otp)
+    expect again.text_at("status") == "pending" and again.int_at("earlier_objections.size") == 1
+    expect again.text_at("earlier_objections.0.id") == id_in(tight)
+  })
+}
+
+test "an approved copy takes over from its cover, but doesn't keep others from lapsing" {
+  with_server(() => {
+    duka = open_shop("DUKA")
+    (wide, tight) = duka.add_wide_and_tight()
+    duplicate = duka.add_covered(wide_otp, wide)
+    expect approve("amina", duplicate).text_at("status") == "approved"
+
+    expect still_covered_by(revoke("amina", wide)) == id_in(duplicate)
+    expect approval_of("DUKA", otp) == duplicate and status_of(tight) == "lapsed"
+  })
+}
+
+test "a covered template can't be returned or revoked, and only a reviewer approves it" {
+  with_server(() => {
+    duka = open_shop("DUKA")
+    (_, tight) = duka.add_wide_and_tight()
+    expect conflict_in(send_back("amina", tight)) == "not_pending"
+    expect conflict_in(revoke("amina", tight)) == "not_approved"
+    for client in [duka.client, staff("root"), staff("smsc")] {
+      expect client.post("{tight}/approve", "").status() == 403
+    }
+
+    shown = duka.client.get(tight)
+    expect shown.text_at("status") == "covered" and shown.json_at("signatures") == "[]"
+  })
+}
+
+test "a covered promotion needs two reviewers, and stays covered until it has them" {
+  with_server(() => {
+    (wide, tight) = open_shop("DUKA").add_wide_and_tight("promotion")
+    first = approve("otieno", tight)
+    expect first.text_at("status") == "covered" and first.text_at("covered_by") == id_in(wide)
+    expect first.int_at("signatures.size") == 1 and queue_size() == 0
+    expect conflict_in(approve("otieno", tight)) == "already_signed"
+
+    kill()
+    start([])
+    move_to_tight(wide, tight)
+  })
+}
+
+test "a covered promotion with one signature lapses, and can't get the second" {
+  with_server(() => {
+    (wide, tight) = open_shop("DUKA").add_wide_and_tight("promotion")
+    expect approve("amina", tight).status() == 200
+    _ = revoke("amina", wide)
+    for reviewer in ["amina", "otieno"] {
+      expect conflict_in(approve(reviewer, tight)) == "not_pending"
+    }
+
+    expect status_of(tight) == "lapsed" and approval_of("DUKA", otp) is none
+  })
+}
+
+test "a transactional template that a promotion covers keeps its own category" {
+  with_server(() => {
+    duka = open_shop("DUKA")
+    wide = duka.add_approved(wide_otp, "promotion")
+    move_to_tight(wide, duka.add_covered(tight_otp, wide))
+    verdict = staff("smsc").post("/check", question("DUKA", otp))
+    expect verdict.text_at("approval.category") == "transactional"
+  })
+}
+
 // ## Privacy
 
 // Does all that a business can, with wordings that DUKA also uses in the tests below.
@@ -1102,6 +1267,11 @@ fn oldest_approval(entries: [Entry], sender: Str, width: Int, needs_promotion: B
   })
 }
 
+fn shown_status(entries: [Entry], entry: Entry) -> Text {
+  has_lapsed = entry.cover is some(cover) and entries[cover].status == "revoked"
+  if has_lapsed { "lapsed" } else { entry.status }
+}
+
 fn submit_to_both(shop: Shop, edit entries: List<Entry>, width: Int, is_promotion: Bool) {
   // Every other one is spelled differently, which leaves its wording the same.
   text = codes[width].replace(":", [":", ":1-"][entries.size % 2])
@@ -1112,6 +1282,7 @@ fn submit_to_both(shop: Shop, edit entries: List<Entry>, width: Int, is_promotio
 }
 
 fn decide_in_both(edit entries: List<Entry>, at: Int, verb: Verb, reviewer: Str) {
+  is_open = shown_status(entries, entries[at]) is "pending" | "covered"
   edit entry = entries[at]
   reply = match verb {
     :approve => approve(reviewer, entry.path)
@@ -1121,9 +1292,12 @@ fn decide_in_both(edit entries: List<Entry>, at: Int, verb: Verb, reviewer: Str)
 
   var expected = 200
   match (verb, entry.status[..]) {
-    (:approve, "pending") if not entry.signers.has(reviewer) => {
+    (:approve, _) if is_open and not entry.signers.has(reviewer) => {
       entry.signers.push(reviewer)
-      if entry.signers.size == 2 or not entry.is_promotion { entry.status = "approved" }
+      if entry.signers.size == 2 or not entry.is_promotion {
+        entry.status = "approved"
+        entry.cover = none
+      }
     }
     (:send_back, "pending") => entry.status = "returned"
     (:revoke, "approved") => entry.status = "revoked"
@@ -1173,10 +1347,12 @@ fn expect_agreement(shop: Shop, entries: [Entry]) {
   for at, entry in own {
     expect entry.path.ends_with(page.text_at("templates.{at}.id"))
     expect_objections(entries, entry, page.json_at("templates.{at}"))
-    has_lapsed = entry.cover is some(cover) and entries[cover].status == "revoked"
-    expect page.text_at("templates.{at}.status") == if has_lapsed { "lapsed" } else { entry.status }
+    expect page.text_at("templates.{at}.status") == shown_status(entries, entry)
+    expect page.int_at("templates.{at}.signatures.size") == entry.signers.size
     if entry.cover is some(cover) {
       expect entries[cover].path.ends_with(page.text_at("templates.{at}.covered_by"))
+    } else {
+      expect not page.json_at("templates.{at}").contains("covered_by")
     }
   }
 

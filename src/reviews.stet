@@ -82,7 +82,7 @@ fn decide(reviewer: Reviewer, request: Request, key: TemplateKey, decision: Deci
     var template = error.found(state.templates.get(key))
     by = Signature { reviewer: tx.user_id, at: times.now() }
     match decision {
-      :approve => template.sign(by)
+      :approve => template.sign(by, state.is_still_covered(key.0, template.status))
       :send_back(reason) => template.send_back(Objection { by, reason })
       :revoke(reason, _) => template.revoke(Objection { by, reason })
     } catch refusal {

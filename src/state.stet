@@ -172,6 +172,17 @@ pub State is saved_state.Stored {
     kept_covered = tx.keeps_rule("only a covered template skips review", is_covered)
     proved require kept_covered
 
+    lapsed_is_final = templates.all_changes(before.templates, ((sender, _), was, _) => {
+      if was is some(template) and template.status is :covered(approval_id) {
+        before.templates.get((sender, approval_id))?.status == :approved
+      } else {
+        true
+      }
+    })
+
+    kept_lapsed_is_final = tx.keeps_rule("a lapsed template is never signed", lapsed_is_final)
+    proved require kept_lapsed_is_final
+
     within_quota = templates.all_changes(before.templates, ((sender, _), was, _) => {
       was is not none or templates.count_under(sender) <= max_templates_per_sender
     })
@@ -188,6 +199,7 @@ fn is_next_status(was: Status?, now: Status?) -> Bool {
   match (was, now) {
     (none, some(:covered(_) | :too_loose | :pending)) => true
     (some(:pending), some(:approved | :returned(_))) => true
+    (some(:covered(_)), some(:approved)) => true
     (some(:approved), some(:revoked(_))) => true
     else => was == now
   }

@@ -116,6 +116,23 @@ test "only a covered template skips review" {
   expect broken == if may_skip { none } else { "only a covered template skips review" }
 }
 
+test "a lapsed template is never signed" {
+  (category, is_revoked) = (each(Category.all), each(false, true))
+  var cover = submitted("Karibu").signed(), before = State {}
+  if is_revoked {
+    cover.revoke(Objection { by: by("reviewer:amina"), reason: "No" })
+  }
+
+  var covered = Template.covered(cover.wording, category, Moment.epoch(), "1")
+  before.templates.put(("DUKA", "1"), cover)
+  before.templates.put(("DUKA", "2"), covered)
+
+  covered.sign(by("reviewer:amina"), is_still_covered: true)
+  broken =
+    broken_rule(before, :reviewer, "amina", state => state.templates.put(("DUKA", "2"), covered))
+  expect broken == if is_revoked { "a lapsed template is never signed" } else { none }
+}
+
 // Only a generated template can be both loose and pending, since its module never makes one.
 type LooseButPending = Template
   where it.status is :pending

@@ -40,7 +40,7 @@ pub Template is store.Row
 pub table Refusal | reason: Literal {
   not_pending     | "This template isn't waiting for review."
   already_signed  | "The second signature has to be another reviewer's."
-  too_loose       | "This template is too loose to approve. Return it instead."
+  too_loose       | "This template is too loose to approve. If it's pending, return it instead."
   not_approved    | "This template has no approval to revoke."
 }
 
@@ -52,7 +52,7 @@ pub fn Template.new(take wording: Wording, category: Category, now: Moment) -> T
   Template { wording, category, submitted_at: now, status }
 }
 
-// A covered template adds no message to those that already pass, so it can't be too loose.
+// A covered template adds no message to those that already pass, so it isn't stopped as too loose.
 pub fn Template.covered(
   take wording: Wording,
   category: Category,
@@ -75,20 +75,23 @@ pub fn Template.vouches_for(self, new: Wording, category: Category) -> Bool {
     and coverage.compare(@wording.parts, new.parts) is :covered
 }
 
-pub fn Template.sign(edit self, take signature: Signature) {
+// A covered template stays covered until it has all the signatures that its category needs.
+pub fn Template.sign(edit self, take signature: Signature, is_still_covered: Bool = false) {
   claim succeeds
-    == (old @status is :pending
+    == ((old @status is :pending or (old @status is :covered(_) and is_still_covered))
       and not (old self).is_signed_by((old signature).reviewer)
       and looseness.problems((old self).wording.parts).is_empty())
   claim if succeeds { @signatures == old @signatures + [old signature] } else { self == old self }
   claim if succeeds {
-    (@status is :approved) == (@category is :transactional or @signatures.size >= 2)
+    @status
+      == if @category is :transactional or @signatures.size >= 2 { :approved } else { old @status }
   }
 
-  if @status is not :pending { fail Refusal.not_pending }
+  is_open = @status is :pending or (@status is :covered(_) and is_still_covered)
+  if not is_open { fail Refusal.not_pending }
   if @is_signed_by(signature.reviewer) { fail Refusal.already_signed }
 
-  // The limits may have been tightened since it was submitted.
+  // The limits may have been tightened since it was submitted, or since its cover was approved.
   if not looseness.problems(@wording.parts).is_empty() { fail Refusal.too_loose }
 
   @signatures.push(signature)
