@@ -1086,6 +1086,44 @@ test "a transactional template that a promotion covers keeps its own category" {
   })
 }
 
+// Builds that couldn't approve a covered template wrote this. DUKA has `wide_otp` approved and
+// `tight_otp` covered. SOKO has "{text:30}ʼʼ{text:30} from your own Soko shop" approved, from when
+// ʼ counted as a letter. That covers the same with two "{name:30}", and then with two "{name:20}".
+const data_before_covered_approvals = embed "data_before_covered_approvals/"
+
+// Returns the paths of the sender's templates, oldest first.
+fn paths_of(sender: Str) -> List<Text> {
+  list = "/senders/{sender}/templates"
+  page = staff("amina").get(list)
+  List
+    .filled_by(page.int_at("templates.size"), at => "{list}/{page.text_at("templates.{at}.id")}")
+    .reversed()
+}
+
+test "a template that an earlier build saved as covered can be approved" {
+  with_server_on(data_before_covered_approvals, () => {
+    paths = paths_of("DUKA")
+    expect paths.map(path => status_of(path)) == ["approved", "covered"]
+    move_to_tight(paths[0], paths[1])
+  })
+}
+
+test "of the templates that a loose approval covers, only a tight one can be approved" {
+  with_server_on(data_before_covered_approvals, () => {
+    [cover, loose, tight] = paths_of("SOKO") else panic("SOKO has three templates")
+    expect conflict_in(approve("amina", loose)) == "too_loose"
+    shown = staff("amina").get(loose)
+    expect shown.text_at("status") == "covered" and shown.json_at("signatures") == "[]"
+
+    expect approve("amina", tight).text_at("status") == "approved"
+    _ = revoke("amina", cover)
+    message = "Annʼʼ_ from your own Soko shop"
+    expect approval_of("SOKO", message.replace("_", "a".repeat(20))) == tight
+    expect approval_of("SOKO", message.replace("_", "a".repeat(21))) is none
+    expect conflict_in(approve("amina", loose)) == "not_pending"
+  })
+}
+
 // ## Privacy
 
 // Does all that a business can, with wordings that DUKA also uses in the tests below.
