@@ -1086,6 +1086,47 @@ test "a transactional template that a promotion covers keeps its own category" {
   })
 }
 
+test "a template that's approved as its cover is revoked either takes over or lapses" {
+  text = each(wide_otp, tight_otp)
+  with_server(() => {
+    duka = open_shop("DUKA")
+    wide = duka.add_approved(wide_otp)
+    covered = duka.add_covered(text, wide)
+    (approval, revocation) = simulate(only: [], () => {
+      tasks.all(() => approve("amina", covered), () => revoke("otieno", wide))
+    })
+
+    was_first = approval.status() == 200
+    expect (approval.status(), status_of(covered)) is (200, "approved") | (409, "lapsed")
+    expect approval_of("DUKA", otp) == if was_first { covered } else { none }
+    expect still_covered_by(revocation)
+      == if was_first and text == wide_otp { id_in(covered) } else { none }
+  })
+}
+
+test "two reviewers who sign a covered template at once leave the signatures that it needs" {
+  (category, expected) = each(("transactional", [200, 409]), ("promotion", [200, 200]))
+  with_server(() => {
+    (_, tight) = open_shop("DUKA").add_wide_and_tight(category)
+    statuses = simulate(only: [], () => {
+      tasks.map_index(2, at => approve(["amina", "otieno"][at], tight).status())
+    })
+
+    shown = staff("amina").get(tight)
+    expect statuses.sorted() == expected and shown.text_at("status") == "approved"
+    expect shown.int_at("signatures.size") == expected.count(status => status == 200)
+  })
+}
+
+test "whatever fails, a covered template's acknowledged approval outlives its cover" {
+  with_server(() => {
+    (wide, tight) = open_shop("DUKA").add_wide_and_tight()
+    approval = simulate(() => approve("amina", tight))
+    expect revoke("otieno", wide).status() == 200
+    if approval.end is :status(200) { expect approval_of("DUKA", otp) == tight }
+  })
+}
+
 // Builds that couldn't approve a covered template wrote this. DUKA has `wide_otp` approved and
 // `tight_otp` covered. SOKO has "{text:30}ʼʼ{text:30} from your own Soko shop" approved, from when
 // ʼ counted as a letter. That covers the same with two "{name:30}", and then with two "{name:20}".

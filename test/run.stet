@@ -109,9 +109,16 @@ fn main() {
     ),
   ]
 
+  // Each one's messages are left to pass on its copy's approval.
   for (text, _) in longest {
-    approve(submit(duka, text))
-    if submit(duka, text).status != "covered" { panic("a template doesn't cover itself") }
+    first = submit(duka, text)
+    approve(first)
+    second = submit(duka, text)
+    if second.status != "covered" { panic("a template doesn't cover itself") }
+
+    approve(second)
+    left = decide(first, "revoke", `{"reason":"Replaced"}`).still_covered_by
+    if left != second.id { panic("an approved copy doesn't take over from its cover") }
   }
 
   // Nearly as many approvals as a sender may have, which differ only at their ends.
