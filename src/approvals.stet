@@ -10,6 +10,7 @@ pub data Approval { id: Text, category: Category }
 // Returns the approval that covers a message. If several do, a promotion's comes first, so that the
 // gateway never takes a promotion for something else. After that, the oldest template does.
 pub fn for_message(state: State, sender: Str, message: [Char]) -> Approval? {
+  claim (result is not none) == passes(state, sender, message)
   claim if result is some(approval) {
     state.templates.row((sender, approval.id)) is some(template)
       and template.status is :approved
@@ -36,6 +37,14 @@ pub fn for_message(state: State, sender: Str, message: [Char]) -> Approval? {
 
   oldest_match(state, sender, :promotion, message)
     else oldest_match(state, sender, :transactional, message)
+}
+
+pub spec fn passes(state: State, sender: Str, message: [Char]) -> Bool {
+  any id: Text {
+    state.templates.row((sender, id)) is some(template)
+      and template.status is :approved
+      and fits(template.wording.parts, message)
+  }
 }
 
 spec fn approves(state: State, key: TemplateKey, category: Category, message: [Char]) -> Bool {

@@ -6,11 +6,14 @@ import tasks
 import server/http { Request, Response }
 import server/verbs { Verbs }
 import ./access { Reviewer }
+import ./approvals { passes }
+import ./looseness
 import ./remaining { Comparisons }
 import ./replies { Paging, TemplatePage, TemplateReply }
-import ./state { TemplateKey, database }
-import ./template { Objection, Reason, Signature }
+import ./state { State, TemplateKey, database }
+import ./template { Objection, Reason, Signature, Template }
 import ./times
+import ./wording { Message, fits }
 
 pub fn add_routes(edit router: http.Router<Text>) {
   router.read("GET /queue", queue)
@@ -79,17 +82,7 @@ fn decide(reviewer: Reviewer, request: Request, key: TemplateKey, decision: Deci
     // A bad approval has to be stopped, even if the disk is nearly full.
     if decision is :revoke(_, _) { tx.allow_when_full() }
 
-    var template = error.found(state.templates.get(key))
-    by = Signature { reviewer: tx.user_id, at: times.now() }
-    match decision {
-      :approve => template.sign(by, state.is_still_covered(key.0, template.status))
-      :send_back(reason) => template.send_back(Objection { by, reason })
-      :revoke(reason, _) => template.revoke(Objection { by, reason })
-    } catch refusal {
-      fail error.conflict("{refusal.reason}", code: "{refusal}")
-    }
-
-    state.templates.put(key, template)
+    template = save(edit state, key, decision, Signature { reviewer: tx.user_id, at: times.now() })
     var reply = TemplateReply(state, key, template)
     if decision is :revoke(_, search) {
       cover = remaining.oldest(state, key, template.wording.parts, search.known)
@@ -104,4 +97,55 @@ fn decide(reviewer: Reviewer, request: Request, key: TemplateKey, decision: Deci
 
     http.json_of(200, reply)
   })
+}
+
+// Returns the template as the decision leaves it.
+fn save(edit state: State, key: TemplateKey, decision: Decision, by: Signature) -> Template {
+  spec was = (old state).templates.row(key)
+  claim if succeeds { state.templates.row(key) == result }
+  claim every other: TemplateKey {
+    if other != key {
+      identical(state.templates.row(other), (old state).templates.row(other))
+    }
+  }
+
+  claim if decision is :approve and was is some(template) and template.status is :covered(id) {
+    succeeds
+      == ((old state).templates.row((key.0, id))?.status == :approved
+        and not template.is_signed_by(by.reviewer)
+        and looseness.problems(template.wording.parts).is_empty())
+  }
+
+  // No decision on a covered template lets a message pass that was stopped.
+  claim every message: Message {
+    if (old state).covers_are_right()
+        and was?.status is some(:covered(_))
+        and passes(state, key.0, message.chars) {
+      passes(old state, key.0, message.chars)
+    }
+  }
+
+  // An approval's messages outlive any decision on another template, such as its old cover.
+  claim every id: Text {
+    every message: Message {
+      if id != key.1
+          and (old state).templates.row((key.0, id)) is some(other)
+          and other.status is :approved
+          and fits(other.wording.parts, message.chars) {
+        passes(state, key.0, message.chars)
+      }
+    }
+  }
+
+  var template = error.found(state.templates.get(key))
+  match decision {
+    :approve => template.sign(by, state.is_still_covered(key.0, template.status))
+    :send_back(reason) => template.send_back(Objection { by, reason })
+    :revoke(reason, _) => template.revoke(Objection { by, reason })
+  } catch refusal {
+    fail error.conflict("{refusal.reason}", code: "{refusal}")
+  }
+
+  state.templates.put(key, template)
+  template
 }

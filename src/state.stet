@@ -97,6 +97,18 @@ pub fn State.is_still_covered(self, sender: Str, status: Status) -> Bool {
   approval.status is :approved
 }
 
+// Every change keeps this true, so approving a covered template needs no second comparison.
+pub spec fn State.covers_are_right(self) -> Bool {
+  every key: TemplateKey {
+    if @templates.row(key) is some(template) and template.status is :covered(approval_id) {
+      @templates.row((key.0, approval_id)) is some(approval)
+        and coverage.covers(approval.wording.parts, template.wording.parts)
+    }
+  }
+}
+
+pub proof fn covers_start_right() { claim State {}.covers_are_right() }
+
 pub State is saved_state.Stored {
   // A key may be replaced while a request that used it is still running.
   fn check_caller(self, user: saved_state.AppUser, _now: Moment) {
@@ -192,6 +204,10 @@ pub State is saved_state.Stored {
       within_quota,
       message: "This sender has too many templates.",
     )
+
+    if not tx.skips_proof {
+      proved require if before.covers_are_right() { after.covers_are_right() }
+    }
   }
 }
 
