@@ -41,7 +41,7 @@ approval covers gets `{"passes":false}`, also with status 200.
 | `GET /senders/:sender/templates` | its business, reviewer | | Lists its templates, newest first |
 | `GET /senders/:sender/templates/:id` | its business, reviewer | | Shows one |
 | `GET /queue` | reviewer | | Lists what's pending, oldest first |
-| `POST …/templates/:id/approve` | reviewer | | Signs a pending template |
+| `POST …/templates/:id/approve` | reviewer | | Signs a pending or covered template |
 | `POST …/templates/:id/return` | reviewer | `reason` | Returns a pending template |
 | `POST …/templates/:id/revoke` | reviewer | `reason` | Takes an approval back |
 | `POST /check` | gateway | `sender`, `message` | Says which approval covers a message |
@@ -71,7 +71,7 @@ covers it. A date with a length gets 400 `date_with_length`, and a phone or a ti
 
 | `status` | Meaning |
 |-|-|
-| `covered` | It skipped review, since each of its messages fits the approval in `covered_by` |
+| `covered` | It skipped review, since each of its messages fits the approval in `covered_by`. A reviewer may still approve it |
 | `too_loose` | It can't be approved, for the reasons in `analysis.problems` |
 | `pending` | It's waiting for a signature. Those so far are in `signatures` |
 | `approved` | Its messages pass |
@@ -116,6 +116,24 @@ doesn't. A template with no warning still needs reading. A name can say somethin
 "your account is blocked". A spaced-out number, such as `0712 345 678`, isn't noticed, and nor is a
 disguised link, such as `bit dot ly`.
 
+## Moving to a tighter template
+
+A covered template lapses when its cover is revoked, unless it has been approved itself. So to replace
+`Dear {text:25}, your code is {code:6}.` with `Dear {name:25}, your code is {digits:6}.`, with no break
+in service:
+
+1. The business submits the tight template, and gives a reviewer its `id`. It's `covered`, so it isn't
+   in the queue.
+2. The reviewer approves it by the usual route. A promotion needs a second reviewer too, and is
+   `covered` until then. One that has `analysis.problems` gets 409 `too_loose`.
+3. They do the same for any other template that's still in use and has the wide one as its `covered_by`.
+4. Once each of those shows `approved`, a reviewer revokes the wide one. If the reply has
+   `still_covered_by`, that approval still passes all of the wide one's messages.
+
+From step 2, the tight template is an approval like any other, with no `covered_by`. It keeps its `id` and
+`submitted_at`, and "oldest" goes by submission, so a check doesn't name it before step 4. If the wide one
+is revoked too soon, approving the `lapsed` one gets 409 `not_pending`, and it has to be submitted again.
+
 ## What's proved, and what's tested
 
 **Proved,** for every input, trusting the library that stores the rows:
@@ -128,13 +146,19 @@ disguised link, such as `bit dot ly`.
 - The search for a cover finds the first by id, and a submission uses it if it's still approved. One is
   only passed over if comparing the two templates runs out of work.
 - An approved template has a signature, and an approved promotion has two reviewers' signatures.
+- A reviewer can sign a covered template just when its cover is still approved, it isn't too loose, and
+  they haven't signed it yet. No route signs one that has lapsed.
+- A decision changes no other template. So once a covered template is approved, revoking its old cover
+  stops none of its messages.
+- Approving a covered template lets no message pass that was stopped just before. The two templates
+  aren't compared again, so for one that an earlier build saved, this trusts that build's comparison.
 - `uncontrolled_length` is exactly the most characters that a message can add to the fixed text, not
   counting digits and `,` `.` `/` `+` `:`. `longest_uncontrolled_stretch` is exactly the most that it can
   add within one stretch, where any two fixed letters have a code, a name or free text between them.
 - A template that isn't covered is stopped just when one of its messages breaks a limit of looseness,
-  and then no route makes it pending. No route approves a template that breaks one, even if it's already
-  in the queue. The limits bound how much a sender can choose, but not what it says: a short scam fits
-  within them, so a reviewer still has to judge the blanks.
+  and then no route makes it pending. No route approves a template that breaks one, even if it's covered or
+  already in the queue. The limits bound how much a sender can choose, but not what it says: a short scam
+  fits within them, so a reviewer still has to judge the blanks.
 - No message is shorter than `min_length` or longer than `max_length`, and some message reaches
   `max_length`.
 - No message takes more than `max_sms_parts`, and some message takes that many.
@@ -177,6 +201,8 @@ store's, and a sender has at most 5,000 templates.
 - That a signature, a return and a revocation have the clock's own time, to the millisecond.
 - That templates saved before the limits on blanks and leading zeros still open and pass messages,
   and that one saved before the warnings keeps its status, its measures and its messages.
+- That a covered template which an earlier build saved can be approved, and that one which is approved
+  as its cover is revoked either takes over or lapses.
 - A reply's `status`, `problems` and `uncontrolled_percent`, the order of its `warnings`, and that
   `min_length` isn't too low.
 - That the rest of what a business is sent tells it nothing of another's templates: which items are on
