@@ -127,8 +127,9 @@ in service:
 2. The reviewer approves it by the usual route. A promotion needs a second reviewer too, and is
    `covered` until then. One that has `analysis.problems` gets 409 `too_loose`.
 3. They do the same for any other template that's still in use and has the wide one as its `covered_by`.
-4. Once each of those shows `approved`, a reviewer revokes the wide one. If the reply has
-   `still_covered_by`, that approval still passes all of the wide one's messages.
+4. Once each of those shows `approved`, and all that the business sends fits them, a reviewer revokes the
+   wide one. If the reply has `still_covered_by`, that approval still passes all of the wide one's
+   messages.
 
 From step 2, the tight template is an approval like any other, with no `covered_by`. It keeps its `id` and
 `submitted_at`, and "oldest" goes by submission, so a check doesn't name it before step 4. If the wide one
@@ -148,8 +149,8 @@ is revoked too soon, approving the `lapsed` one gets 409 `not_pending`, and it h
 - An approved template has a signature, and an approved promotion has two reviewers' signatures.
 - A reviewer can sign a covered template just when its cover is still approved, it isn't too loose, and
   they haven't signed it yet. No route signs one that has lapsed.
-- A decision changes no other template. So once a covered template is approved, revoking its old cover
-  stops none of its messages.
+- A decision changes nothing that's saved of another template. Once a covered template is approved,
+  revoking its old cover stops none of its messages.
 - Approving a covered template lets no message pass that was stopped just before. The two templates
   aren't compared again, so for one that an earlier build saved, this trusts that build's comparison.
 - `uncontrolled_length` is exactly the most characters that a message can add to the fixed text, not
