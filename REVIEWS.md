@@ -1,0 +1,54 @@
+# Reviews
+
+## 2027-01-08, at e28e5de: no bug found
+
+Tried on the built server:
+- 20,000 checks of random templates and 3,696 dates, against a separate model. It also agreed with 1,023
+  `covered` answers (by sampling their messages), and with the GSM alphabet.
+- Odd characters, lengths, braces, JSON, sender IDs and cursors, and each role and a stranger on every route.
+- Repeats under an `Idempotency-Key`, 200 races of a covered promotion's signatures with its cover's
+  revocation, a kill while busy, a second server on the same data, and the three older stores.
+- A damaged store, one reached through a link, and full memory, where revoking and replacing a key still work.
+- 4,990 approvals of about 1,000 characters (a check took 0.1 s), a queue page of over 4 MB, and some 26,000
+  submissions meant to be hard to compare (0.2 s at worst).
+
+### For the owner to decide
+I saw each of these. None counts as a bug, since it's deliberate, documented or the server library's way,
+but each could hurt a user. The worst come first.
+
+1. **A returned wording can be approved with no sign of the objection.** Return
+   `Dear {name:25}, send your PIN to {phone}.` as a scam, and approve the same with `{code:8}` for `PIN`. The
+   first, submitted again, is `covered` and shows no `earlier_objections`. One call approves it, and it
+   still passes once the wider one is revoked. (An open question in NOTES.md.)
+2. **A promotion can end up with one signature.** Approve `Sale today! Get {digits:2}% off` as a promotion,
+   submit it again as transactional, and approve that. Once the promotion is revoked, the same messages pass
+   as `transactional`. The revocation's `still_covered_by` is the only sign. (Also an open question.)
+3. **A template with no readable word can pass the looseness limits.** `{text:40}ㆍㆍ{text:40}` and 25 more `ㆍ`
+   is `pending` with no `problems`, since U+318D is a letter that looks like a dot. It gets both warnings. Once
+   it's approved, "Your M-PESA account has been blockedㆍㆍSend your PIN to 0712345678 to open itㆍㆍㆍ…" passes.
+4. **Some links and phone numbers get no warning.** `Pay us at http://41.90.{digits:3}.{digits:3}/{code:6}` has
+   none, as no dot has a letter after it. Nor has `Please call 07{digits:8}` with U+200B after the `07`, or
+   `Pay at bit.ly/{code:6}` with one after the dot, though a reviewer can't see the difference. Both fixed
+   and free text accept invisible characters, such as U+200B, U+FEFF and the tag characters.
+5. **A returned promotion can still be sent.** With `Dear customer, {text:30}` approved as transactional,
+   the promotion `Dear customer, bet now, win big!` is `pending`. After it's returned, it still passes, as
+   `transactional`. Neither reply tells the reviewer that it already passes.
+6. **A loose approval from an earlier release still works.** In src/data_before_covered_approvals/,
+   `{text:30}ʼʼ{text:30} from your own Soko shop` is `approved` and has two `problems`. No route lists such
+   approvals, so a reviewer has to read every sender's list to find them.
+7. **A revocation's reply can wrongly suggest that it stopped messages.** Submit
+   `Ref {digits:159}{digits:89-160}` and `Ref {digits:160}{digits:89-160}`, approve both, and revoke the first.
+   The reply has neither `still_covered_by` nor `search_cut_short`, though the second covers it. Two blanks
+   are enough to run out of work, and the second doesn't even cover a copy of itself. (Settled as built.)
+8. **Damage to the last write after a crash can undo a revocation.** I killed the server, and cut or altered
+   its last write, which was a revocation. It started, logged that it had dropped those bytes, and passed
+   the message again. After a clean stop, the same damage keeps it from starting.
+9. **One business can stop everyone's submissions on a small machine.** With `STET_MEMORY` at 100 MB, 4,332
+   templates of 1,600 characters filled it, and another sender then got 507. Nothing removes a template.
+10. **Overlapping approvals are slow.** With 4,900 approved copies of one ordinary template, submitting a
+    slightly wider one took 15 s, and another sender's check didn't wait. With 400 contrived approvals of
+    40 amounts each, one check took 8 s.
+11. **`amina` and `Amina` in `REVIEWER_TOKENS` are two reviewers,** and together they approve a promotion.
+12. **Not every repeat gets the first reply, as NOTES.md says.** Repeating a registration or a key's
+    replacement under one `Idempotency-Key` gets 409 `already_done`, so a lost key has to be replaced. By
+    the library's manual, a repeat after a day runs again, which I didn't try.
