@@ -137,59 +137,75 @@ is revoked too soon, approving the `lapsed` one gets 409 `not_pending`, and it h
 
 ## What's proved, and what's tested
 
-**Proved,** for every input, trusting the library that stores the rows:
-- The search behind `/check` finds an approval just when the message fits a template approved for that
-  sender: the fixed text is exact, and each blank passes its type's check and is within its length.
-  If the message fits an approved promotion, a promotion is named. Within a category, the first by id is.
-- No route saves a template as covered unless every message that it can produce fits one approved for
-  the same sender, and for a promotion, one approved as a promotion. When a comparison says "not
-  covered", some message really doesn't fit.
-- The search for a cover finds the first by id, and a submission uses it if it's still approved. One is
-  only passed over if comparing the two templates runs out of work.
-- An approved template has a signature, and an approved promotion has two reviewers' signatures.
-- A reviewer can sign a covered template just when its cover is still approved, it isn't too loose, and
-  they haven't signed it yet. No route signs one that has lapsed.
-- A decision changes nothing that's saved of another template. Once a covered template is approved,
-  revoking its old cover stops none of its messages.
-- Approving a covered template lets no message pass that was stopped just before. The two templates
-  aren't compared again, so for one that an earlier build saved, this trusts that build's comparison.
-- `uncontrolled_length` is exactly the most characters that a message can add to the fixed text, not
-  counting digits and `,` `.` `/` `+` `:`. `longest_uncontrolled_stretch` is exactly the most that it can
-  add within one stretch, where any two fixed letters have a code, a name or free text between them.
-- A template that isn't covered is stopped just when one of its messages breaks a limit of looseness,
-  and then no route makes it pending. No route approves a template that breaks one, even if it's covered or
-  already in the queue. The limits bound how much a sender can choose, but not what it says: a short scam
-  fits within them, so a reviewer still has to judge the blanks.
+The proofs hold for every input, but they share these gaps:
+- They start from a template as it was read into fixed text and blanks. That its text is read correctly
+  is only tested.
+- A rule that says "no route" is proved of the whole server. Most others are proved of the function that
+  does the job. That a route gives it the right sender, template or message, and then just saves or
+  sends its answer, is only tested.
+- They trust the library that stores the rows.
+
+**Proved of a check:**
+- A message passes just when it fits a template approved for its sender: the fixed text is exact, and
+  each blank passes its type's check and is within its length.
+- If it fits an approved promotion, a promotion is named. Within a category, the lowest id is named.
+- Amounts, dates, phones and times hold only digits and their punctuation. `{digits}` holds only ASCII
+  digits, a code only ASCII letters and digits, and a name only its letters and what joins its words.
+  Free text holds no line break or control character, though it may hold invisible ones.
+
+**Proved of a submission:**
+- No route saves a template as covered unless every message that it can produce fits one approval of
+  the same sender. Only a promotion covers a promotion.
+- A template that has such a cover skips review, under the cover with the lowest id, unless that's revoked
+  during the submission. A cover is only missed if comparing the two templates runs out of work.
+- Any other template is stopped just when one of its messages breaks a limit of looseness, and then no
+  route makes it pending. A short scam fits within the limits, so a reviewer still has to judge the blanks.
+- A new template has at most 40 blanks, and its text takes at most 7,000 bytes.
+
+**Proved of a decision:**
+- An approved template has a signature, and an approved promotion has two different reviewers'.
+- No route approves a template that's too loose, even if it's covered or already in the queue. But a loose
+  one that an earlier release approved passes messages until it's revoked.
+- No route rewords or removes a template, or changes its category. No route approves one that was returned
+  or revoked, or signs one that has lapsed. Its wording can still be submitted again.
+- A decision changes nothing that's saved of another template.
+- A signature on a covered template is accepted just when its cover is still approved, it isn't too loose,
+  and that reviewer hasn't signed it yet.
+- Approving a covered template lets no message pass that was stopped just before. If an earlier build
+  saved it as covered, this trusts that build's comparison.
+- Once a covered template is approved, revoking its old cover stops none of its messages.
+
+**Proved of what a reviewer is told:**
 - No message is shorter than `min_length` or longer than `max_length`, and some message reaches
   `max_length`.
 - No message takes more than `max_sms_parts`, and some message takes that many.
-- A template shows `link` just when a blank can supply part of a link in a message that fits it, and
-  `phone_number` just when one can supply one of ten digits in a row.
-- No route rewords, relabels or removes a template, or approves one that was returned or revoked.
-- Just a pending template's reply has `earlier_objections`. Each item is one of its own sender's returned
-  or revoked templates of that wording, as it's stored. They go by id, last first, and one is only left
-  out to make room for five later ones.
-- The search behind `still_covered_by` only names another approved template of the same sender that every
-  message of the revoked one fits. It never passes over the same wording, and unless it was cut short, it
-  passes over another cover only if that comparison runs out of work. The handler is trusted to pass it
-  the right template and comparisons, and to send its answer.
-- A new template has at most 40 blanks, and its text takes at most 7,000 bytes.
-- The checks on a sender's path admit just its own business, and for reading, reviewers too.
-- No other sender's templates make any difference to what a business's submission saves and shows, to
-  the reply when it asks for one template (a 404 included), or to the contents of an item in its list.
-  This stops at the handlers, which are trusted to pass on the sender that was admitted, and a time and
-  an id that owe nothing to other senders.
-- Amounts, dates, phones and times hold only digits and their punctuation, `{digits}` only ASCII digits,
-  codes only ASCII letters and digits, names only their letters and what joins their words, and free text
-  no line break or control character.
+- `uncontrolled_length` is exactly the most characters that the blanks can add to a message, not counting
+  digits and `,` `.` `/` `+` `:`. `longest_uncontrolled_stretch` is exactly the most that they can add
+  without two fixed letters between blanks.
+- A template shows `link` just when a blank can supply part of a link, and `phone_number` just when one
+  can supply one of ten digits in a row. That's by the definitions above, which miss a numeric address
+  such as `http://41.90.1.2/x`, and a link or a number that an invisible character breaks up.
+- A template has `earlier_objections` just when it's pending. They're its own sender's returned or revoked
+  templates of that wording: the five with the highest ids, or all if there are fewer, highest first.
+- `still_covered_by` only names another approval of the same sender that every message of the revoked one
+  fits. An approval of the same wording is never missed. Any other is only missed if the search is cut
+  short, or comparing the two runs out of work.
+
+**Proved of privacy:**
+- The check for submitting a sender's templates admits just its own business. The check for reading them
+  also admits reviewers.
+- Other senders' templates make no difference to what a business's submission saves and shows, to the
+  reply when it asks for one template (a 404 included), or to what an item in its list says. That new ids
+  and times owe nothing to other senders is only tested.
 
 **Checked on every write:** only an admin changes a sender, only its own business submits its
 templates, only a reviewer decides, in their own name and with a time that's within a minute of the
 store's, and a sender has at most 5,000 templates.
 
 **Only tested:**
-- The rest of reading a template's text, such as refusing `{code:06}`, and the exact forms of amounts,
-  dates, names, phones and times.
+- Reading a template's text, including refusals such as that of `{code:06}`, and the exact forms of
+  amounts, dates, names, phones and times.
+- That an accepted signature, return or revocation is applied to the saved template.
 - Which characters count as fixed letters, the GSM alphabet, and how much an SMS part holds. The proofs
   above take those as given.
 - That comparing ordinary templates doesn't run out of work. They're drawn with up to ten blanks, where
@@ -204,8 +220,8 @@ store's, and a sender has at most 5,000 templates.
   and that one saved before the warnings keeps its status, its measures and its messages.
 - That a covered template which an earlier build saved can be approved, and that one which is approved
   as its cover is revoked either takes over or lapses.
-- A reply's `status`, `problems` and `uncontrolled_percent`, the order of its `warnings`, and that
-  `min_length` isn't too low.
+- A reply's `status`, `problems`, `plain_sms_parts` and `uncontrolled_percent`, the order of its
+  `warnings`, and that `min_length` isn't too low.
 - That the rest of what a business is sent tells it nothing of another's templates: which items are on
   which page, cursors, idempotency keys, and ids and times when the clock is reset. Scenes are played
   with and without the other's templates, and the replies compared. Another test shows that they don't
