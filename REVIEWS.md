@@ -52,3 +52,43 @@ but each could hurt a user. The worst come first.
 12. **Not every repeat gets the first reply, as NOTES.md says.** Repeating a registration or a key's
     replacement under one `Idempotency-Key` gets 409 `already_done`, so a lost key has to be replaced. By
     the library's manual, a repeat after a day runs again, which I didn't try.
+
+## 2027-01-08, at cc072c3: no bug found
+
+This looked where the review above didn't. Tried on the built server:
+- One store taken through four earlier releases and this one, each built from its commit, with random
+  submissions and decisions and a kill between each two. No status or check changed, and the queue and
+  `earlier_objections` were right. A build from before the new blanks refused that store, and left it intact.
+- Clock steps of about a minute, an hour and 50 years, back and forward, with restarts. A repeated
+  `Idempotency-Key` got its first reply after 23 hours, and saved a second template after 25.
+- Four kills while the journal was being rewritten, and 14 others under load. Nothing acknowledged was lost.
+- Writes that fail at a limit on file size. They got 507, and checks went on. Revocations got 507 too once
+  the file had no room at all. That isn't a full disk, which I couldn't make, so its reserve is still untried.
+- Revoking beside 300 checks or 300 slow submissions at once, 100 slow revocations at once, twins under one
+  key, a hang-up and a stop during the search, and among 4,990 approvals of 1,600 emoji. All were saved.
+- 16,000 checks straight after an approval or a revocation, and a replaced key, even in mid-request. None was stale.
+- Some 10,800 copies and tightenings of ordinary templates with up to 40 blanks. All were `covered`, within 0.1 s.
+- Every code point in free text, NULs and 60 KB in a check's sender, encoded paths, and odd lists of tokens.
+  No message, key or token was in the log or the data, even after malformed checks.
+
+### More for the owner to decide
+I saw each of these too, and they're deliberate, documented or the server library's way. The worst come first.
+
+1. **A revoked scam can go on passing, with no sign.** Approve `Dear {text:25}, send your PIN to {phone}.`,
+   and then its covered `{name:25}` form. Revoking the first gives no `still_covered_by`, as the second passes
+   only some of its messages, yet "Dear Amina, send your PIN to 0712345678." still passes. Moving to a tighter
+   template makes such pairs usual, and once the second is approved, nothing links it to the first.
+2. **A stolen key or a retry loop can use up a sender for good.** 5,000 submissions of `Hello` took 2 s. After
+   the key was replaced, the business still got 409, and no route frees the quota. Another sender's template
+   was then on page 51 of the queue, at 100 a page, and the 5,000 can only be returned one at a time.
+3. **Approving a promotion can relabel a sender's login codes.** With `Your code is {digits:6}` approved as
+   transactional, approve `Your code is {code:8}` as a promotion. "Your code is 123456" is now reported as a
+   `promotion`, which a gateway may hold back. That's rule 8, but the reviewer isn't told of the overlap.
+4. **Moving from `{text}` to `{name}` stops some real names.** After README.md's steps, `J. Kamau`, `JOHN  DOE`
+   with two spaces, `Ngʼangʼa` with U+02BC or U+2018, and `Wanjikũ` with a combining tilde get no code.
+5. **A mistyped sender looks like one with no templates.** A reviewer's `GET /senders/duka/templates`, where
+   the sender is `DUKA`, gets 200 and an empty list, as does any unknown sender.
+6. **One sender's traffic can get another's checks refused.** With 300 checks at once for a sender with 4,500
+   ordinary approvals, 18 of 64 checks for a sender with one got 503. With 64 at once, none did.
+7. **A token that's listed under two roles gets just one, with no warning.** If the gateway's token is also a
+   reviewer's, the server starts, and that token signs templates and gets 403 for checks.
