@@ -1165,6 +1165,60 @@ test "of the templates that a loose approval covers, only a tight one can be app
   })
 }
 
+// ## Refused wording that still passes
+
+const wide_pin = `Dear {text:25}, send your PIN to {phone}.`
+const tight_pin = `Dear {name:25}, send your PIN to {phone}.`
+
+fn narrower_approvals(reply: Reply) -> List<Text> {
+  expect reply.status() == 200
+  List.filled_by(
+    reply.int_at("narrower_approvals.size"),
+    at => reply.text_at("narrower_approvals.{at}"),
+  )
+}
+
+test "a revocation names the approvals that pass only messages of the revoked one" {
+  with_server(() => {
+    duka = open_shop("DUKA")
+    (wide, tight) = (duka.add_approved(wide_pin), duka.add_approved(tight_pin))
+    overlapping = duka.add_approved(tight_pin.replace("25", "30"))
+    _ = duka.add_approved(`Your code is {digits:6}`)
+    _ = duka.add_covered(tight_pin.replace("25", "10"), wide)
+
+    first = revoke("amina", wide)
+    expect narrower_approvals(first) == [id_in(tight)]
+    expect still_covered_by(first) is none and not first.contains("search_cut_short")
+    expect status_of(tight) == "approved"
+    expect approval_of("DUKA", "Dear Amina, send your PIN to 0712345678.") == tight
+
+    second = revoke("amina", tight)
+    expect narrower_approvals(second) == [] and still_covered_by(second) == id_in(overlapping)
+    for path in [wide, tight] {
+      shown = duka.client.get(path)
+      expect still_covered_by(shown) is none and not shown.contains("narrower_approvals")
+    }
+  })
+}
+
+test "a revocation lists a duplicate, and at most its own sender's 100 oldest narrower approvals" {
+  with_server(() => {
+    _ = open_shop("SOKO").add_approved(tight_pin)
+    duka = open_shop("DUKA")
+    (wide, duplicate) = (duka.add_approved(wide_pin), duka.add_approved(wide_pin))
+    first = revoke("amina", wide)
+    expect still_covered_by(first) == id_in(duplicate)
+    expect narrower_approvals(first) == [id_in(duplicate)]
+
+    numbered = List.filled_by(101, at => {
+      id_in(duka.add_approved(tight_pin.replace("25}", "20} {(at + 1).zero_pad(3)}")))
+    })
+
+    second = revoke("amina", duplicate)
+    expect narrower_approvals(second) == numbered[..100] and not second.contains("search_cut_short")
+  })
+}
+
 // ## Privacy
 
 // Does all that a business can, with wordings that DUKA also uses in the tests below.
