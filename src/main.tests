@@ -1439,6 +1439,7 @@ fn decide_in_both(edit entries: List<Entry>, at: Int, verb: Verb, reviewer: Str)
 
   expect reply.status() == expected
   expect not reply.contains("search_cut_short")
+  expect reply.contains("narrower_approvals") == (verb is :revoke and expected == 200)
   if expected != 200 { return }
 
   if verb is not :approve { entry.objection_json = reply.json_at("objection") }
@@ -1447,6 +1448,21 @@ fn decide_in_both(edit entries: List<Entry>, at: Int, verb: Verb, reviewer: Str)
   left = oldest_approval(entries, entries[at].sender, entries[at].width, needs_promotion: false)
   expect still_covered_by(reply)
     == if verb is :revoke and left is some(cover) { id_in(entries[cover].path) } else { none }
+
+  if verb is :revoke { expect_narrower_approvals(entries, entries[at], reply) }
+}
+
+fn expect_narrower_approvals(entries: [Entry], revoked: Entry, reply: Reply) {
+  narrower = entries.filter(other => {
+    other.sender == revoked.sender and other.status == "approved" and other.width <= revoked.width
+  })
+
+  expect narrower_approvals(reply) == narrower.map(other => id_in(other.path))
+
+  // No two of `codes` merely overlap, so here no revoked message may pass without a sign.
+  if code_messages[..revoked.width + 1].any(text => approval_of(revoked.sender, text) is not none) {
+    expect still_covered_by(reply) is not none or not narrower_approvals(reply).is_empty()
+  }
 }
 
 // `shown` is the JSON that some reply has for this entry.
@@ -1477,6 +1493,7 @@ fn expect_agreement(shop: Shop, entries: [Entry]) {
   own = entries.filter(entry => entry.sender == shop.sender).reversed()
   page = shop.client.get(shop.templates())
   expect page.int_at("templates.size") == own.size and still_covered_by(page) is none
+  expect not page.contains("narrower_approvals")
   for at, entry in own {
     expect entry.path.ends_with(page.text_at("templates.{at}.id"))
     expect_objections(entries, entry, page.json_at("templates.{at}"))
