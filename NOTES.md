@@ -24,6 +24,8 @@
 15. A saved template keeps its status and its measures when blanks or warnings are added. A warning changes no status, signature or check.
 16. Once a covered template is approved, revoking the approval that covered it stops none of its messages.
 17. Approving a covered template lets no message pass that was stopped just before, and changes no other template. So a lapsed template is never signed.
+18. `narrower_approvals` only names approved templates of the same sender whose every message fits the revoked one.
+19. No search keeps a revocation from being saved.
 
 ## Other rules
 The owner has settled these, as built:
@@ -48,8 +50,9 @@ These are our own choices:
 - If several approvals fit a message, the gateway is told of the oldest promotion, or else the oldest template.
 - A sender's own list is always in the order of submission. The queue goes by `submitted_at`, which is what the machine's clock said, even if that was wrong.
 - One reviewer can return a promotion that another has signed. A return or a revocation is final, but the same wording may be submitted again.
-- A request that repeats an `Idempotency-Key` gets the first reply, with `earlier_objections`, `still_covered_by` and `search_cut_short` as they were then.
+- A request that repeats an `Idempotency-Key` gets the first reply, with `earlier_objections`, `still_covered_by`, `narrower_approvals` and `search_cut_short` as they were then.
 - A search that's cut short says so even if it names an approval of the same wording, since an older and wider one may have been missed.
+- A revocation looks for `still_covered_by` first, and for `narrower_approvals` in the time that's left. If that's cut short, it lists those that it had found, and any of the same wording.
 - A business sees the names of the reviewers who decided on its templates.
 - A fixed letter is any visible Unicode letter, in any script, but for modifier letters (such as ʼ and ー) and Arabic vowel signs on their own.
 - A character is a Unicode code point. Nothing is trimmed, normalized or matched without regard to case.

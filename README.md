@@ -86,11 +86,16 @@ or length differs.
 
 A revocation takes back just one approval. Its reply has `still_covered_by` if that stops nothing: the id
 of the sender's oldest template, in either category, that's still approved and alone covers every message
-of the revoked one. An approval that passes only some of the messages isn't named. One that takes too
-much work to compare may be passed over (see NOTES.md), but never one of the same wording. The search
-stops after 5 seconds, or if the server has no room for the work. The revocation is then still saved, and
-its reply has `"search_cut_short": true`, so a missing `still_covered_by` is no answer. No other reply has
-that field.
+of the revoked one. It also has `narrower_approvals`: the ids of the sender's templates, in either
+category, that are still approved and whose every message fits the revoked one. It lists the 100 oldest
+at most, oldest first, or `[]`. Their messages go on passing, so if the wording is a scam, revoke them too.
+An approval that merely overlaps the revoked one isn't in either field, though the messages that they share
+still pass. So `Dear {name:30}` isn't named when `Dear {text:25}` is revoked.
+
+An approval that takes too much work to compare may be passed over (see NOTES.md), but never one of the
+same wording. The whole search stops after 5 seconds, or if the server has no room for the work. The
+revocation is then still saved, and its reply has `"search_cut_short": true`, so a missing
+`still_covered_by` is no answer, and the list may be incomplete. No other reply has these three fields.
 
 A template's `analysis` has its messages' `min_length` and `max_length` in characters, and how many SMS
 parts the longest takes: `plain_sms_parts` if names and free text are ASCII letters, and `max_sms_parts`
@@ -190,6 +195,9 @@ The proofs hold for every input, but they share these gaps:
 - `still_covered_by` only names another approval of the same sender that every message of the revoked one
   fits. An approval of the same wording is never missed. Any other is only missed if the search is cut
   short, or comparing the two runs out of work.
+- `narrower_approvals` only names other approvals of the same sender whose every message fits the revoked
+  one: at most 100, lowest id first. One is only left out to make room for 100 with lower ids or, unless
+  it has the same wording, if the search is cut short or comparing the two runs out of work.
 
 **Proved of privacy:**
 - The check for submitting a sender's templates admits just its own business. The check for reading them
@@ -214,7 +222,7 @@ store's, and a sender has at most 5,000 templates.
   queue goes by `submitted_at`.
 - That a revocation's search isn't cut short among 5,000 ordinary approvals, that it allows for decisions
   made meanwhile, and that if it runs out of time, the revocation is saved and its reply has
-  `search_cut_short`. Lack of room takes the same path, but no test brings it about.
+  `search_cut_short` and what it had found. Lack of room takes the same path, but no test brings it about.
 - That a signature, a return and a revocation have the clock's own time, to the millisecond.
 - That templates saved before the limits on blanks and leading zeros still open and pass messages,
   and that one saved before the warnings keeps its status, its measures and its messages.

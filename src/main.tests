@@ -608,7 +608,9 @@ test "a revocation names a duplicate, however hard the two are to compare" {
   text = each("Paid " + `{amount:160}`.repeat(9), `{amount:40}`.repeat(40))
   with_server(() => {
     paths = open_shop("DUKA").add_all_approved([text, text])
-    expect still_covered_by(revoke("amina", paths[0])) == id_in(paths[1])
+    reply = revoke("amina", paths[0])
+    expect still_covered_by(reply) == id_in(paths[1])
+    expect narrower_approvals(reply) == [id_in(paths[1])]
   })
 }
 
@@ -1216,6 +1218,27 @@ test "a revocation lists a duplicate, and at most its own sender's 100 oldest na
 
     second = revoke("amina", duplicate)
     expect narrower_approvals(second) == numbered[..100] and not second.contains("search_cut_short")
+  })
+}
+
+test "a narrower template that's approved as the wide one is revoked is listed if it was first" {
+  with_server(() => {
+    duka = open_shop("DUKA")
+    (wide, tight) = (duka.add(wide_pin), duka.add(tight_pin))
+    _ = approve("amina", wide)
+    older = duka.add_approved(tight_pin.replace("25", "10"))
+    (revocation, was_first) = simulate(only: [], () => {
+      tasks.all(
+        () => revoke("amina", wide),
+        () => {
+          _ = approve("otieno", tight)
+          status_of(wide) == "approved"
+        },
+      )
+    })
+
+    listed = narrower_approvals(revocation)
+    expect listed == [id_in(tight), id_in(older)] or (not was_first and listed == [id_in(older)])
   })
 }
 

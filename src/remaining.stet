@@ -1,4 +1,4 @@
-// The search for an approval that still passes every message of a revoked one.
+// The search for approvals that still pass the messages of a template that a reviewer has refused.
 //
 // Comparing templates may take longer than a change is allowed, so `compare_more` does it
 // beforehand, and the change only calls `oldest`. A template is never reworded, so a comparison
@@ -9,17 +9,45 @@ import ./state { State, TemplateKey }
 import ./template { Template }
 import ./wording { Part }
 
-// For each approval that has been compared, by its id, whether it covers the revoked template.
+// A wider approval passes all of the refused template's messages, and a narrower one passes no
+// others. One that has just the same messages is on both sides.
+pub table Side | max_named: Int {
+  wider        | 1
+  narrower     | 100
+}
+
+spec fn Side.includes(self, approval: Template, refused: [Part]) -> Bool {
+  match self {
+    :wider => covers(approval.wording.parts, refused)
+    :narrower => covers(refused, approval.wording.parts)
+  }
+}
+
+// Whether the approval is on this side, and comparing the two ends within its limit on work.
+spec fn Side.must_find(self, approval: Template, refused: [Part]) -> Bool {
+  @includes(approval, refused) and match self {
+    :wider => coverage.compare(approval.wording.parts, refused) is not :undecided
+    :narrower => coverage.compare(refused, approval.wording.parts) is not :undecided
+  }
+}
+
+// For each approval that has been compared, by its id, whether it's on the side that's searched.
 pub type Comparisons = Map<Text, Bool>
 
-spec fn are_right(state: State, sender: Str, parts: [Part], known: Comparisons) -> Bool {
+spec fn are_right(
+  state: State,
+  sender: Str,
+  parts: [Part],
+  side: Side,
+  known: Comparisons,
+) -> Bool {
   every id: Text {
-    if known.get(id) is some(is_cover) {
+    if known.get(id) is some(is_found) {
       state.templates.row((sender, id)) is some(template)
-        and if is_cover {
-          covers(template.wording.parts, parts)
+        and if is_found {
+          side.includes(template, parts)
         } else {
-          not must_find(template, parts)
+          not side.must_find(template, parts)
         }
     }
   }
@@ -31,6 +59,7 @@ pub proof fn comparisons_stay_right(
   later: State,
   sender: Str,
   parts: [Part],
+  side: Side,
   known: Comparisons,
 ) {
   require every id: Text {
@@ -39,95 +68,141 @@ pub proof fn comparisons_stay_right(
     }
   }
 
-  require are_right(earlier, sender, parts, known)
-  claim are_right(later, sender, parts, known)
+  require are_right(earlier, sender, parts, side, known)
+  claim are_right(later, sender, parts, side, known)
 }
 
-// Whether the template covers these parts, and comparing them ends within its limit on work.
-spec fn must_find(template: Template, parts: [Part]) -> Bool {
-  covers(template.wording.parts, parts)
-    and coverage.compare(template.wording.parts, parts) is not :undecided
+spec fn other_approval(state: State, refused: TemplateKey, id: Str) -> Template? {
+  template = state.templates.row((refused.0, id))
+  if id != refused.1 and template?.status == :approved { template } else { none }
 }
 
-spec fn other_approval(state: State, revoked: TemplateKey, id: Str) -> Template? {
-  template = state.templates.row((revoked.0, id))
-  if id != revoked.1 and template?.status == :approved { template } else { none }
+// It isn't certain if an approval that might belong among the ids hasn't been compared.
+pub data Found { ids: List<Text> = [], is_certain: Bool = true }
+
+spec fn Side.room(self) -> Int {
+  if self is :wider { 1 } else { 100 }
 }
 
-// It isn't certain if an approval that might have come first hasn't been compared.
-pub data Cover { id: Text?, is_certain: Bool }
+// Whether this approval is named, or is only left out to make room for older ones.
+spec fn Found.accounts_for(self, side: Side, id: Str) -> Bool {
+  (any named in @ids { named == id })
+    or (@ids.size == side.room() and every named in @ids { named < id })
+}
 
-// `parts` are those of the revoked template. The same wording needs no comparison.
-pub fn oldest(state: State, revoked: TemplateKey, parts: [Part], known: Comparisons) -> Cover {
-  spec is_trusted = are_right(state, revoked.0, parts, known)
-  claim if result.id is some(found) and is_trusted {
-    other_approval(state, revoked, found) is some(template)
-      and covers(template.wording.parts, parts)
+spec fn is_oldest_first(ids: [Text]) -> Bool {
+  every later in 0..ids.size {
+    every at in 0..later { ids[at] < ids[later] }
+  }
+}
+
+// `parts` are those of the refused template. The same wording needs no comparison.
+pub fn oldest(
+  state: State,
+  refused: TemplateKey,
+  parts: [Part],
+  side: Side,
+  known: Comparisons,
+) -> Found {
+  spec is_trusted = are_right(state, refused.0, parts, side, known)
+  claim result.ids.size <= side.room() and is_oldest_first(result.ids)
+  claim every id in result.ids {
+    other_approval(state, refused, id) is some(template)
+      and (not is_trusted or side.includes(template, parts))
   }
 
   // The same wording is never passed over, even if nothing has been compared.
   claim every id: Text {
-    if other_approval(state, revoked, id) is some(template) and template.wording.parts == parts {
-      result.id is some(found) and found <= id
+    if other_approval(state, refused, id) is some(template) and template.wording.parts == parts {
+      result.accounts_for(side, id)
     }
   }
 
   claim every id: Text {
     if is_trusted
         and result.is_certain
-        and other_approval(state, revoked, id) is some(template)
-        and must_find(template, parts) {
-      result.id is some(found) and found <= id
+        and other_approval(state, refused, id) is some(template)
+        and side.must_find(template, parts) {
+      result.accounts_for(side, id)
     }
   }
 
-  var is_certain = true
-  for row in state.templates.all().under(revoked.0) {
+  var found = Found {}
+  for row in state.templates.all().under(refused.0) {
+    invariant found.ids.size < side.room() and is_oldest_first(found.ids)
+    invariant every named in found.ids {
+      other_approval(state, refused, named) is some(other)
+        and (other.wording.parts == parts or known.get(named) == true)
+    }
+
+    invariant every named in found.ids {
+      every later: Text {
+        if _rest.rows_left().has((refused.0, later)) { named < later }
+      }
+    }
+
     invariant every passed: Text {
-      if other_approval(state, revoked, passed) is some(other)
-          and not _rest.rows_left().has((revoked.0, passed)) {
-        other.wording.parts != parts and (not is_certain or known.get(passed) == false)
+      if other_approval(state, refused, passed) is some(other)
+          and not _rest.rows_left().has((refused.0, passed)) {
+        (any named in found.ids { named == passed })
+          or (other.wording.parts != parts and (not found.is_certain or known.get(passed) == false))
       }
     }
 
     (id, template) = (row.key().1, row.value())
-    if id == revoked.1 or template.status is not :approved { continue }
-    if template.wording.parts == parts or known.get(id) == true { return Cover { id, is_certain } }
-    if not known.has(id) { is_certain = false }
+    if id == refused.1 or template.status is not :approved { continue }
+
+    if template.wording.parts == parts or known.get(id) == true {
+      found.ids.push(id)
+      if found.ids.size == side.max_named { break }
+    } else if not known.has(id) {
+      found.is_certain = false
+    }
   }
 
-  Cover { id: none, is_certain }
+  found
 }
 
-// Adds the comparisons that `oldest` needs in order to be certain in this State.
+// Compares the approvals that are newer than `after`, up to the next one that's on this side.
+// Returns that one's id too, if there is one.
 pub fn compare_more(
   state: State,
-  revoked: TemplateKey,
+  refused: TemplateKey,
   parts: [Part],
+  side: Side,
+  after: Str,
   take known: Comparisons,
-) -> Comparisons {
-  claim if are_right(state, revoked.0, parts, old known) {
-    are_right(state, revoked.0, parts, result)
+) -> (Comparisons, Text?) {
+  claim if are_right(state, refused.0, parts, side, old known) {
+    are_right(state, refused.0, parts, side, result.0)
   }
 
   // One message rules out nearly every approval, in far less time than a comparison takes.
   sample = wording.filled(parts, free_text: 'a')
-  for row in state.templates.all().under(revoked.0) {
-    invariant if are_right(state, revoked.0, parts, old known) {
-      are_right(state, revoked.0, parts, known)
+  for row in state.templates.all().under(refused.0).after((refused.0, after)) {
+    invariant if are_right(state, refused.0, parts, side, old known) {
+      are_right(state, refused.0, parts, side, known)
     }
 
     (id, template) = (row.key().1, row.value())
-    if id == revoked.1 or template.status is not :approved { continue }
-    if template.wording.parts == parts { break }
+    if id == refused.1 or template.status is not :approved { continue }
+
+    theirs = template.wording.parts
+    if theirs == parts { return (known, id) }
 
     if not known.has(id) {
-      known[id] = matching.matches(template.wording.parts, sample)
-        and coverage.compare(template.wording.parts, parts) is :covered
+      known[id] = match side {
+        :wider => is_cover(theirs, parts, sample)
+        :narrower => is_cover(parts, theirs, wording.filled(theirs, free_text: 'a'))
+      }
     }
 
-    if known.get(id) == true { break }
+    if known.get(id) == true { return (known, id) }
   }
 
-  known
+  (known, none)
+}
+
+fn is_cover(wide: [Part], narrow: [Part], narrow_sample: [Char]) -> Bool {
+  matching.matches(wide, narrow_sample) and coverage.compare(wide, narrow) is :covered
 }

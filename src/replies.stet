@@ -18,8 +18,9 @@ pub data TemplateReply {
   submitted_at: Moment,
   status: StatusName,
   covered_by: Text?,
-  still_covered_by: Text? = none,  // only in the reply to a revocation
-  search_cut_short: Bool? = none,  // only there too, and never false
+  still_covered_by: Text? = none,          // only in the reply to a revocation
+  narrower_approvals: List<Text>? = none,  // likewise
+  search_cut_short: Bool? = none,          // only there too, and never false
   signatures: List<Signature>,
   objection: Objection?,
   earlier_objections: List<EarlierObjection>?,
@@ -47,7 +48,9 @@ pub fn TemplateReply.new(state: State, key: TemplateKey, template: Template) -> 
   claim result.analysis.warnings.has(:link) == warnings.blank_can_be_in_link(parts)
     and result.analysis.warnings.has(:phone_number) == warnings.blank_can_be_in_phone_number(parts)
 
-  claim result.still_covered_by is none and result.search_cut_short is none
+  claim result.still_covered_by is none
+    and result.narrower_approvals is none
+    and result.search_cut_short is none
   claim (result.earlier_objections is not none) == (template.status is :pending)
   claim if result.earlier_objections is some(list) {
     objections.is_listing(state, key.0, parts, list)

@@ -8,7 +8,7 @@ import server/verbs { Verbs }
 import ./access { Reviewer }
 import ./approvals { passes }
 import ./looseness
-import ./remaining { Comparisons }
+import ./remaining { Comparisons, Side }
 import ./replies { Paging, TemplatePage, TemplateReply }
 import ./state { State, TemplateKey, database }
 import ./template { Objection, Reason, Signature, Template }
@@ -47,7 +47,11 @@ fn send_back(reviewer: Reviewer, request: Request, sender: Str, id: Str, why: Wh
 // A sender's contrived approvals could take minutes to compare, and mustn't prevent a revocation.
 const max_search_time = 5s
 
-data Search { known: Comparisons = Map(), has_given_up: Bool = false }
+data Search {
+  wider: Comparisons = Map(),
+  narrower: Comparisons = Map(),
+  has_given_up: Bool = false,
+}
 
 // The status with which `decide` undoes a revocation whose search has to go on. It's never sent.
 const too_early = 425
@@ -60,19 +64,35 @@ fn revoke(reviewer: Reviewer, request: Request, sender: Str, id: Str, why: Why) 
     response = decide(reviewer, request, key, :revoke(why.reason, copy search))
     if response.status != too_early { return response }
 
-    state = database.state()
-    template = state.templates.get(key) else panic("templates are never removed")
-    more = tasks.limit_waits(deadline - Clock.monotonic(), () => {
-      cores.compute(() => remaining.compare_more(state, key, template.wording.parts, search.known))
+    // The wider side goes first, so that the other can't use up its time.
+    is_finished = tasks.limit_waits(deadline - Clock.monotonic(), () => {
+      search_side(key, :wider, edit search.wider)
+        and search_side(key, :narrower, edit search.narrower)
     })
 
-    if more is some(known) {
-      search.known = known
-    } else {
+    if not is_finished {
       Log.line("gave up comparing a template that's being revoked with its sender's approvals")
       search.has_given_up = true
     }
   }
+}
+
+// Returns false if it runs out of time or room. `known` then still has the approvals found so far.
+fn search_side(key: TemplateKey, side: Side, edit known: Comparisons) -> Bool {
+  state = database.state()
+  template = state.templates.get(key) else panic("templates are never removed")
+  parts = template.wording.parts
+  var last_found = ""
+  for _ in 0..side.max_named {
+    (more, found) = cores.compute(
+      () => remaining.compare_more(state, key, parts, side, last_found, copy known)
+    ) else return false
+
+    known = more
+    last_found = found else break
+  }
+
+  true
 }
 
 type Decision = approve | send_back(Reason) | revoke(Reason, Search)
@@ -85,13 +105,16 @@ fn decide(reviewer: Reviewer, request: Request, key: TemplateKey, decision: Deci
     template = save(edit state, key, decision, Signature { reviewer: tx.user_id, at: times.now() })
     var reply = TemplateReply(state, key, template)
     if decision is :revoke(_, search) {
-      cover = remaining.oldest(state, key, template.wording.parts, search.known)
-      if not cover.is_certain and not search.has_given_up {
+      wider = remaining.oldest(state, key, template.wording.parts, :wider, search.wider)
+      narrower = remaining.oldest(state, key, template.wording.parts, :narrower, search.narrower)
+      is_certain = wider.is_certain and narrower.is_certain
+      if not is_certain and not search.has_given_up {
         tx.rollback()  // This lets the request write again.
         return http.empty(too_early)
       }
 
-      reply.still_covered_by = cover.id
+      reply.still_covered_by = wider.ids.first()
+      reply.narrower_approvals = narrower.ids
       if search.has_given_up { reply.search_cut_short = true }
     }
 

@@ -13,6 +13,7 @@ data Template is Json {
   status: Text,
   sender: Text,
   still_covered_by: Text?,
+  narrower_approvals: List<Text>?,
   search_cut_short: Bool?,
 }
 
@@ -90,6 +91,27 @@ fn revoke_among_contrived_approvals(business: Registered) {
   if shown.search_cut_short is not none { panic("a template's route says that it was cut short") }
 }
 
+// The first copy is soon found to be wider, but ruling them all out as narrower takes too long.
+fn revoke_under_contrived_approvals(business: Registered) {
+  amounts = `{amount:40}`.repeat(8)
+  refused = submit(business, amounts + ` {digits:4-4}`)
+  narrower = submit(business, "11111111 1234")
+  copies = tasks
+    .map_index(10, _ => {
+      List.filled_by(300, _ => submit(business, amounts + ` {digits:4}`))
+    })
+    .flat_map(batch => batch)
+
+  _ = tasks.map([refused, narrower] + copies, max_tasks: 10, template => approve(template))
+  revoked = decide(refused, "revoke", `{"reason":"No"}`)
+  if revoked.search_cut_short != true { panic("a revocation doesn't say that it was cut short") }
+  if revoked.still_covered_by != copies.map(each => each.id).min() {
+    panic("the search for narrower approvals hides a wider one")
+  }
+
+  if revoked.narrower_approvals != [narrower.id] { panic("what a search had found is dropped") }
+}
+
 fn main() {
   var server = start()
   duka = register("DUKA")
@@ -148,7 +170,15 @@ fn main() {
   if revoked.still_covered_by != wider.id { panic("a revocation doesn't name a late approval") }
   if revoked.search_cut_short is not none { panic("an ordinary search is cut short") }
 
+  widely_revoked = decide(wider, "revoke", `{"reason":"No"}`)
+  if widely_revoked.narrower_approvals != batches[9][..100].map(each => each.id) {
+    panic("a revocation doesn't list the oldest narrower approvals")
+  }
+
+  if widely_revoked.search_cut_short is not none { panic("an ordinary search is cut short") }
+
   revoke_among_contrived_approvals(register("SOKO"))
+  revoke_under_contrived_approvals(register("ZURI"))
 
   // On Windows, :term is a kill.
   stopped = exec.stop(server, :term, 10s)
