@@ -1242,6 +1242,32 @@ test "a narrower template that's approved as the wide one is revoked is listed i
   })
 }
 
+test "a covered template shows the objections to its wording, until it's approved or lapses" {
+  with_server(() => {
+    duka = open_shop("DUKA")
+    returned = send_back("amina", duka.add(tight_pin))
+    cover = duka.add_approved(tight_pin.replace("PIN", `{code:8}`))
+
+    again = duka.submit(tight_pin)
+    expect again.text_at("status") == "covered" and again.int_at("earlier_objections.size") == 1
+    for field in ["id", "status", "objection"] {
+      expect again.json_at("earlier_objections.0.{field}") == returned.json_at(field)
+    }
+
+    path = "{duka.templates()}/{again.text_at("id")}"
+    expect staff("otieno").get(path).body == again.body
+    expect duka.client.get(duka.templates()).json_at("templates.0") == again.body
+    signed = approve("otieno", path)
+    expect signed.status() == 200 and not signed.contains("earlier_objections")
+
+    reworded = duka.add_covered(tight_pin.replace("25", "10"), cover)
+    expect duka.client.get(reworded).json_at("earlier_objections") == "[]"
+    _ = revoke("amina", cover)
+    lapsed = duka.client.get(reworded)
+    expect lapsed.text_at("status") == "lapsed" and not lapsed.contains("earlier_objections")
+  })
+}
+
 // ## Privacy
 
 // Does all that a business can, with wordings that DUKA also uses in the tests below.
