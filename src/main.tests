@@ -1454,6 +1454,11 @@ fn shown_status(entries: [Entry], entry: Entry) -> Text {
   if has_lapsed { "lapsed" } else { entry.status }
 }
 
+// Whether a reviewer may sign it, and so has to be shown the objections to it.
+fn is_open(entries: [Entry], entry: Entry) -> Bool {
+  shown_status(entries, entry) is "pending" | "covered"
+}
+
 fn submit_to_both(shop: Shop, edit entries: List<Entry>, width: Int, is_promotion: Bool) {
   // Every other one is spelled differently, which leaves its wording the same.
   text = codes[width].replace(":", [":", ":1-"][entries.size % 2])
@@ -1464,7 +1469,7 @@ fn submit_to_both(shop: Shop, edit entries: List<Entry>, width: Int, is_promotio
 }
 
 fn decide_in_both(edit entries: List<Entry>, at: Int, verb: Verb, reviewer: Str) {
-  is_open = shown_status(entries, entries[at]) is "pending" | "covered"
+  was_open = is_open(entries, entries[at])
   edit entry = entries[at]
   reply = match verb {
     :approve => approve(reviewer, entry.path)
@@ -1474,7 +1479,7 @@ fn decide_in_both(edit entries: List<Entry>, at: Int, verb: Verb, reviewer: Str)
 
   var expected = 200
   match (verb, entry.status[..]) {
-    (:approve, _) if is_open and not entry.signers.has(reviewer) => {
+    (:approve, _) if was_open and not entry.signers.has(reviewer) => {
       entry.signers.push(reviewer)
       if entry.signers.size == 2 or not entry.is_promotion {
         entry.status = "approved"
@@ -1516,7 +1521,7 @@ fn expect_narrower_approvals(entries: [Entry], revoked: Entry, reply: Reply) {
 
 // `shown` is the JSON that some reply has for this entry.
 fn expect_objections(entries: [Entry], entry: Entry, shown: Str) {
-  if entry.status != "pending" {
+  if not is_open(entries, entry) {
     expect not shown.contains("earlier_objections")
     return
   }

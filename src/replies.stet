@@ -51,7 +51,9 @@ pub fn TemplateReply.new(state: State, key: TemplateKey, template: Template) -> 
   claim result.still_covered_by is none
     and result.narrower_approvals is none
     and result.search_cut_short is none
-  claim (result.earlier_objections is not none) == (template.status is :pending)
+
+  // Whatever a reviewer can sign shows the objections to it.
+  claim (result.earlier_objections is not none) == can_be_signed(state, key.0, template)
   claim if result.earlier_objections is some(list) {
     objections.is_listing(state, key.0, parts, list)
   }
@@ -74,6 +76,11 @@ pub fn TemplateReply.new(state: State, key: TemplateKey, template: Template) -> 
     },
     analysis: Analysis(template.wording.parts),
   }
+}
+
+spec fn can_be_signed(state: State, sender: Str, template: Template) -> Bool {
+  template.status is :pending
+    or (template.status is :covered(id) and state.templates.row((sender, id))?.status == :approved)
 }
 
 fn status_name(state: State, sender: Str, status: Status) -> StatusName {
