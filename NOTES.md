@@ -4,7 +4,6 @@
 - **Should one call approve a covered promotion?** The ticket says that a reviewer's call approves a covered template, but rule 3 outranks it. So the first signature gets 200 and leaves the promotion `covered`, and a second reviewer's approves it. It's never in the queue, so that reviewer has to be told. If its cover is revoked in between, it lapses.
 - **Should a covered template that's too loose be approved?** Rule 4 says no, so it gets 409 `too_loose` and stays `covered`. A loose approval from an earlier release can cover such a template.
 - **Is one signature enough for a transactional template that a promotion covers?** We say yes, as the business declares the category. So once the promotion is revoked, those messages are reported as transactional. A reviewer who disagrees can't return the template, and should leave it unsigned.
-- **Should a covered template show `earlier_objections`, now that it can be approved?** The ticket doesn't ask for that, so it doesn't. A reviewer may therefore approve a wording that was once returned or revoked, and not be told.
 
 ## What must always hold
 1. A message passes only if it fits a template approved for its own sender: the fixed text matches exactly, and every blank obeys its type and length.
@@ -15,7 +14,7 @@
 6. What a reviewer signed never changes, and a decision that was acknowledged is never lost.
 7. No business sees another's templates, learns anything of them from a reply, or submits one in its name.
 8. A message that fits an approved promotion is reported as a promotion.
-9. A pending template shows an earlier objection just when its own sender has that wording returned or revoked.
+9. A pending or covered template shows an earlier objection just when its own sender has that wording returned or revoked.
 10. `still_covered_by` only names an approved template of the same sender that every message of the revoked one fits, and is never missing while the same wording is still approved.
 11. Every message that passed under an earlier release still passes on the same data. So a saved template with over 40 blanks, or with a length that begins with a zero, still opens, can be decided on and passes messages.
 12. A decision's time is the clock's own, to the millisecond.
@@ -41,6 +40,7 @@ The owner has settled these, as built:
 - One comparison that runs out of work doesn't set `search_cut_short`. So a contrived approval that's too hard to compare can be passed over with no sign, unless it has the same wording.
 - Only U+0020, LF and CR end a link. A no-break space doesn't.
 - A reviewer may approve a covered template, which is then an approval like any other. "Oldest" still goes by submission.
+- A covered template shows `earlier_objections`, and a lapsed one doesn't. An objection blocks nothing.
 
 These are our own choices:
 - Coverage is decided once, at submission. A pending template stays in the queue even if one that covers it is approved later. A covered one lapses with the approval in its `covered_by`, even if another covers it too.

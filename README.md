@@ -78,11 +78,11 @@ covers it. A date with a length gets 400 `date_with_length`, and a phone or a ti
 | `returned`, `revoked` | A reviewer refused it or took its approval back, as `objection` explains |
 | `lapsed` | The approval that covered it was revoked, so submit it again |
 
-A pending template also has `earlier_objections`: its own sender's templates of the same wording, in
-either category, that are now returned or revoked. It lists the five last submitted, newest first, each
-with its `id`, `category`, `status` and `objection`. The same wording means the same fixed text and
-blanks, so `{code:6}` equals `{code:1-6}`. Reworded text isn't recognized, even if just one character
-or length differs.
+A `pending` or `covered` template also has `earlier_objections`: its own sender's templates of the same
+wording, in either category, that are now returned or revoked. It lists the five last submitted, newest
+first, each with its `id`, `category`, `status` and `objection`. The same wording means the same fixed text
+and blanks, so `{code:6}` equals `{code:1-6}`. Reworded text isn't recognized, even if just one character
+or length differs. An objection blocks nothing, so a reviewer should read it before signing.
 
 A revocation takes back just one approval. Its reply has `still_covered_by` if that stops nothing: the id
 of the sender's oldest template, in either category, that's still approved and alone covers every message
@@ -129,8 +129,9 @@ in service:
 
 1. The business submits the tight template, and gives a reviewer its `id`. It's `covered`, so it isn't
    in the queue.
-2. The reviewer approves it by the usual route. A promotion needs a second reviewer too, and is
-   `covered` until then. One that has `analysis.problems` gets 409 `too_loose`.
+2. The reviewer gets the template and reads its `earlier_objections` before signing. If one still stands,
+   they leave it unsigned. Otherwise they approve it by the usual route. A promotion needs a second
+   reviewer too, and is `covered` until then. One that has `analysis.problems` gets 409 `too_loose`.
 3. They do the same for any other template that's still in use and has the wide one as its `covered_by`.
 4. Once each of those shows `approved`, and all that the business sends fits them, a reviewer revokes the
    wide one. If the reply has `still_covered_by`, that approval still passes all of the wide one's
@@ -190,8 +191,9 @@ The proofs hold for every input, but they share these gaps:
 - A template shows `link` just when a blank can supply part of a link, and `phone_number` just when one
   can supply one of ten digits in a row. That's by the definitions above, which miss a numeric address
   such as `http://41.90.1.2/x`, and a link or a number that an invisible character breaks up.
-- A template has `earlier_objections` just when it's pending. They're its own sender's returned or revoked
-  templates of that wording: the five with the highest ids, or all if there are fewer, highest first.
+- A template has `earlier_objections` just when it's pending, or covered and not lapsed. They're its own
+  sender's returned or revoked templates of that wording: the five with the highest ids, or all if there
+  are fewer, highest first.
 - `still_covered_by` only names another approval of the same sender that every message of the revoked one
   fits. An approval of the same wording is never missed. Any other is only missed if the search is cut
   short, or comparing the two runs out of work.

@@ -59,17 +59,18 @@ pub fn TemplateReply.new(state: State, key: TemplateKey, template: Template) -> 
   }
 
   (sender, id) = key
+  status = status_name(state, sender, template.status)
   TemplateReply {
     id,
     sender,
     text: template.wording.source,
     category: template.category,
     submitted_at: template.submitted_at,
-    status: status_name(state, sender, template.status),
+    status,
     covered_by: if template.status is :covered(approval_id) { approval_id } else { none },
     signatures: template.signatures,
     objection: template.objection(),
-    earlier_objections: if template.status is :pending {
+    earlier_objections: if status is :pending | :covered {
       objections.to_wording(state, sender, template.wording.parts)
     } else {
       none
