@@ -1268,6 +1268,28 @@ test "a covered template shows the objections to its wording, until it's approve
   })
 }
 
+const betting = "Dear customer, bet now, win big!"
+
+test "a return names an approval that passes all of its messages anyway" {
+  with_server(() => {
+    duka = open_shop("DUKA")
+    approval = duka.add_approved(`Dear customer, {text:30}`)
+    promotion = duka.add(betting, "promotion")
+    expect status_of(promotion) == "pending"
+
+    covered = send_back("amina", promotion)
+    expect covered.text_at("status") == "returned" and still_covered_by(covered) == id_in(approval)
+    wider = send_back("amina", duka.add(`Dear customer, {text:31}`))
+    expect still_covered_by(wider) is none
+    for reply in [covered, wider] {
+      expect not reply.contains("narrower_approvals") and not reply.contains("search_cut_short")
+    }
+
+    expect approval_of("DUKA", betting) == approval
+    expect still_covered_by(duka.client.get(promotion)) is none
+  })
+}
+
 // ## Privacy
 
 // Does all that a business can, with wordings that DUKA also uses in the tests below.
