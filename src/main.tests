@@ -1523,9 +1523,15 @@ fn decide_in_both(edit entries: List<Entry>, at: Int, verb: Verb, reviewer: Str)
 
   left = oldest_approval(entries, entries[at].sender, entries[at].width, needs_promotion: false)
   expect still_covered_by(reply)
-    == if verb is :revoke and left is some(cover) { id_in(entries[cover].path) } else { none }
+    == if verb is not :approve and left is some(cover) { id_in(entries[cover].path) } else { none }
 
   if verb is :revoke { expect_narrower_approvals(entries, entries[at], reply) }
+
+  // No reviewer is left to think that an objection stopped a message which still passes.
+  if entries[at].objection_json is not none {
+    still_passes = approval_of(entries[at].sender, code_messages[entries[at].width]) is not none
+    expect still_passes == (still_covered_by(reply) is not none)
+  }
 }
 
 fn expect_narrower_approvals(entries: [Entry], revoked: Entry, reply: Reply) {
