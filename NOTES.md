@@ -4,6 +4,7 @@
 - **Should one call approve a covered promotion?** The ticket says that a reviewer's call approves a covered template, but rule 3 outranks it. So the first signature gets 200 and leaves the promotion `covered`, and a second reviewer's approves it. It's never in the queue, so that reviewer has to be told. If its cover is revoked in between, it lapses.
 - **Should a covered template that's too loose be approved?** Rule 4 says no, so it gets 409 `too_loose` and stays `covered`. A loose approval from an earlier release can cover such a template.
 - **Is one signature enough for a transactional template that a promotion covers?** We say yes, as the business declares the category. So once the promotion is revoked, those messages are reported as transactional. A reviewer who disagrees can't return the template, and should leave it unsigned.
+- **Should a return win over an approval that arrives during its search?** We say no. Like a revocation, a return is saved as its search ends, so that a repeat gets the same reply. That's within moments, or 5 seconds among contrived approvals. If another reviewer approves the template meanwhile, the return gets 409 `not_pending`, and its reviewer can revoke instead.
 
 ## What must always hold
 1. A message passes only if it fits a template approved for its own sender: the fixed text matches exactly, and every blank obeys its type and length.
@@ -15,7 +16,7 @@
 7. No business sees another's templates, learns anything of them from a reply, or submits one in its name.
 8. A message that fits an approved promotion is reported as a promotion.
 9. A pending or covered template shows an earlier objection just when its own sender has that wording returned or revoked.
-10. `still_covered_by` only names an approved template of the same sender that every message of the revoked one fits, and is never missing while the same wording is still approved.
+10. `still_covered_by` only names an approved template of the same sender that every message of the returned or revoked one fits, and is never missing while the same wording is still approved.
 11. Every message that passed under an earlier release still passes on the same data. So a saved template with over 40 blanks, or with a length that begins with a zero, still opens, can be decided on and passes messages.
 12. A decision's time is the clock's own, to the millisecond.
 13. If a template has no `link` warning, no blank supplies any part of a link in a message that fits it. Likewise for `phone_number` and ten digits in a row.
@@ -24,7 +25,7 @@
 16. Once a covered template is approved, revoking the approval that covered it stops none of its messages.
 17. Approving a covered template lets no message pass that was stopped just before, and changes no other template. So a lapsed template is never signed.
 18. `narrower_approvals` only names approved templates of the same sender whose every message fits the revoked one.
-19. No search keeps a revocation from being saved.
+19. No search keeps a return or a revocation from being saved.
 
 ## Other rules
 The owner has settled these, as built:
@@ -36,7 +37,7 @@ The owner has settled these, as built:
 - The quota stays at 5,000 templates for each sender, with none in bytes.
 - A reply's timing may show shared load.
 - Free text and amounts may hold links and phone numbers, and long amounts aren't loose. The warnings tell the reviewer.
-- A revocation's search may stop after 5 seconds, or for lack of room. The revocation is still saved, and its reply has `"search_cut_short": true`, which no other reply has.
+- A return's or a revocation's search may stop after 5 seconds, or for lack of room. The decision is still saved, and its reply has `"search_cut_short": true`, which no other reply has.
 - One comparison that runs out of work doesn't set `search_cut_short`. So a contrived approval that's too hard to compare can be passed over with no sign, unless it has the same wording.
 - Only U+0020, LF and CR end a link. A no-break space doesn't.
 - A reviewer may approve a covered template, which is then an approval like any other. "Oldest" still goes by submission.

@@ -84,18 +84,20 @@ first, each with its `id`, `category`, `status` and `objection`. The same wordin
 and blanks, so `{code:6}` equals `{code:1-6}`. Reworded text isn't recognized, even if just one character
 or length differs. An objection blocks nothing, so a reviewer should read it before signing.
 
-A revocation takes back just one approval. Its reply has `still_covered_by` if that stops nothing: the id
-of the sender's oldest template, in either category, that's still approved and alone covers every message
-of the revoked one. It also has `narrower_approvals`: the ids of the sender's templates, in either
-category, that are still approved and whose every message fits the revoked one. It lists the 100 oldest
-at most, oldest first, or `[]`. Their messages go on passing, so if the wording is a scam, revoke them too.
-An approval that merely overlaps the revoked one isn't in either field, though the messages that they share
-still pass. So `Dear {name:30}` isn't named when `Dear {text:25}` is revoked.
+A return or a revocation refuses just one template, so other approvals may still pass its messages. Only
+that decision's own reply says which of the sender's approvals, in either category, those are.
 
-An approval that takes too much work to compare may be passed over (see NOTES.md), but never one of the
+| Field | In the reply to | What it has |
+|-|-|-|
+| `still_covered_by` | A return or a revocation | The id of the oldest approval that alone passes every message of this template. It's left out if there's none |
+| `narrower_approvals` | A revocation | The ids of the approvals whose every message fits this template: the 100 oldest at most, oldest first, or `[]` |
+| `search_cut_short` | A return or a revocation | `true` if the search was stopped, and otherwise it's left out |
+
+So if the wording is a scam, look at each approval that's named. One that merely overlaps the template isn't
+listed, though the messages that they share still pass, as when it has `{name:30}` in place of
+`{text:25}`. One that takes too much work to compare may be passed over (see NOTES.md), but never one of the
 same wording. The whole search stops after 5 seconds, or if the server has no room for the work. The
-revocation is then still saved, and its reply has `"search_cut_short": true`, so a missing
-`still_covered_by` is no answer, and the list may be incomplete. No other reply has these three fields.
+decision is then still saved, but a missing `still_covered_by` is no answer, and the list may be incomplete.
 
 A template's `analysis` has its messages' `min_length` and `max_length` in characters, and how many SMS
 parts the longest takes: `plain_sms_parts` if names and free text are ASCII letters, and `max_sms_parts`
@@ -135,7 +137,7 @@ in service:
 3. They do the same for any other template that's still in use and has the wide one as its `covered_by`.
 4. Once each of those shows `approved`, and all that the business sends fits them, a reviewer revokes the
    wide one. If the reply has `still_covered_by`, that approval still passes all of the wide one's
-   messages.
+   messages. Its `narrower_approvals` lists the tight ones, which stay approved.
 
 From step 2, the tight template is an approval like any other, with no `covered_by`. It keeps its `id` and
 `submitted_at`, and "oldest" goes by submission, so a check doesn't name it before step 4. If the wide one
@@ -194,9 +196,9 @@ The proofs hold for every input, but they share these gaps:
 - A template has `earlier_objections` just when it's pending, or covered and not lapsed. They're its own
   sender's returned or revoked templates of that wording: the five with the highest ids, or all if there
   are fewer, highest first.
-- `still_covered_by` only names another approval of the same sender that every message of the revoked one
-  fits. An approval of the same wording is never missed. Any other is only missed if the search is cut
-  short, or comparing the two runs out of work.
+- `still_covered_by` only names another approval of the same sender that every message of the returned or
+  revoked one fits. An approval of the same wording is never missed. Any other is only missed if the search
+  is cut short, or comparing the two runs out of work.
 - `narrower_approvals` only names other approvals of the same sender whose every message fits the revoked
   one: at most 100, lowest id first. One is only left out to make room for 100 with lower ids or, unless
   it has the same wording, if the search is cut short or comparing the two runs out of work.
@@ -223,7 +225,7 @@ store's, and a sender has at most 5,000 templates.
 - That a sender's ids sort in the order of submission, so that the first is the oldest, and that the
   queue goes by `submitted_at`.
 - That a revocation's search isn't cut short among 5,000 ordinary approvals, that it allows for decisions
-  made meanwhile, and that if it runs out of time, the revocation is saved and its reply has
+  made meanwhile, and that if a search runs out of time, the return or revocation is saved and its reply has
   `search_cut_short` and what it had found. Lack of room takes the same path, but no test brings it about.
 - That a signature, a return and a revocation have the clock's own time, to the millisecond.
 - That templates saved before the limits on blanks and leading zeros still open and pass messages,

@@ -300,8 +300,11 @@ test "a reviewer who signs twice at once counts once" {
 }
 
 test "when one reviewer approves as another returns, only one succeeds" {
+  has_approval_to_compare = each(false, true)
   with_server(() => {
-    path = open_shop("DUKA").add(receipt)
+    duka = open_shop("DUKA")
+    if has_approval_to_compare { _ = duka.add_approved(sale) }
+    path = duka.add(receipt)
     (approval, objection) = simulate(only: [], () => {
       tasks.all(() => approve("amina", path).status(), () => send_back("otieno", path).status())
     })
@@ -656,22 +659,26 @@ test "whatever fails, a revocation's retry names the approval that was left" {
   })
 }
 
+// The search's 5 seconds pass while the decision waits for another change to be saved.
+fn Shop.decide_too_slowly(self, decide: fn() -> Reply) -> Reply {
+  set_disk_fault(:slow(6s))
+  (_, reply) = tasks.all(
+    () => @submit(sale),
+    () => {
+      wait(100ms)
+      decide()
+    },
+  )
+
+  set_disk_fault(:ok)
+  reply
+}
+
 test "a revocation whose search runs out of time is saved, and only its own reply says so" {
   with_server(() => {
     duka = open_shop("DUKA")
     paths = duka.add_all_approved([your_code, wider_code])
-
-    // The search's 5 seconds pass while the revocation waits for another change to be saved.
-    set_disk_fault(:slow(6s))
-    (_, reply) = tasks.all(
-      () => duka.submit(sale),
-      () => {
-        wait(100ms)
-        revoke("amina", paths[0])
-      },
-    )
-
-    set_disk_fault(:ok)
+    reply = duka.decide_too_slowly(() => revoke("amina", paths[0]))
     expect reply.json_at("search_cut_short") == "true" and still_covered_by(reply) is none
 
     power_loss()
@@ -1287,6 +1294,32 @@ test "a return names an approval that passes all of its messages anyway" {
 
     expect approval_of("DUKA", betting) == approval
     expect still_covered_by(duka.client.get(promotion)) is none
+  })
+}
+
+test "whatever fails, a return's retry names the approval that passes its messages" {
+  with_server(() => {
+    duka = open_shop("DUKA")
+    (approval, promotion) = (duka.add_approved(wider_code), duka.add(your_code, "promotion"))
+    amina = staff("amina").with_header("idempotency-key", "first")
+    reply = simulate(() => amina.post("{promotion}/return", `{"reason":"Fraud"}`))
+    retry = amina.post("{promotion}/return", `{"reason":"Fraud"}`)
+    expect still_covered_by(retry) == id_in(approval)
+    if reply.end is :status(200) { expect retry.body == reply.body }
+  })
+}
+
+test "a return whose search runs out of time is saved, and only its own reply says so" {
+  with_server(() => {
+    duka = open_shop("DUKA")
+    (_, promotion) = (duka.add_approved(wider_code), duka.add(your_code, "promotion"))
+    reply = duka.decide_too_slowly(() => send_back("amina", promotion))
+    expect reply.json_at("search_cut_short") == "true" and still_covered_by(reply) is none
+
+    power_loss()
+    start([])
+    shown = duka.client.get(promotion)
+    expect shown.text_at("status") == "returned" and not shown.contains("search_cut_short")
   })
 }
 

@@ -18,9 +18,9 @@ pub data TemplateReply {
   submitted_at: Moment,
   status: StatusName,
   covered_by: Text?,
-  still_covered_by: Text? = none,          // only in the reply to a revocation
-  narrower_approvals: List<Text>? = none,  // likewise
+  still_covered_by: Text? = none,          // only in the reply to a return or a revocation
   search_cut_short: Bool? = none,          // only there too, and never false
+  narrower_approvals: List<Text>? = none,  // only in the reply to a revocation
   signatures: List<Signature>,
   objection: Objection?,
   earlier_objections: List<EarlierObjection>?,

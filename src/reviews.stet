@@ -44,7 +44,13 @@ fn send_back(reviewer: Reviewer, request: Request, sender: Str, id: Str, why: Wh
   decide(reviewer, request, (sender, id), :send_back(why.reason))
 }
 
-// A sender's contrived approvals could take minutes to compare, and mustn't prevent a revocation.
+fn revoke(reviewer: Reviewer, request: Request, sender: Str, id: Str, why: Why) -> Response {
+  decide(reviewer, request, (sender, id), :revoke(why.reason))
+}
+
+type Decision = approve | send_back(Reason) | revoke(Reason)
+
+// A sender's contrived approvals could take minutes to compare, and mustn't prevent a decision.
 const max_search_time = 5s
 
 data Search {
@@ -53,25 +59,26 @@ data Search {
   has_given_up: Bool = false,
 }
 
-// The status with which `decide` undoes a revocation whose search has to go on. It's never sent.
+// The status with which `try_to_decide` undoes a decision whose search has to go on. It's never
+// sent.
 const too_early = 425
 
-fn revoke(reviewer: Reviewer, request: Request, sender: Str, id: Str, why: Why) -> Response {
-  key: TemplateKey = (sender, id)
+// The reply to a return or a revocation says which approvals still pass the template's messages.
+fn decide(reviewer: Reviewer, request: Request, key: TemplateKey, decision: Decision) -> Response {
   deadline = Clock.monotonic() + max_search_time
   var search = Search {}
   loop {
-    response = decide(reviewer, request, key, :revoke(why.reason, copy search))
+    response = try_to_decide(reviewer, request, key, decision, search)
     if response.status != too_early { return response }
 
     // The wider side goes first, so that the other can't use up its time.
     is_finished = tasks.limit_waits(deadline - Clock.monotonic(), () => {
       search_side(key, :wider, edit search.wider)
-        and search_side(key, :narrower, edit search.narrower)
+        and (decision is not :revoke(_) or search_side(key, :narrower, edit search.narrower))
     })
 
     if not is_finished {
-      Log.line("gave up comparing a template that's being revoked with its sender's approvals")
+      Log.line("gave up comparing a template that's being refused with its sender's approvals")
       search.has_given_up = true
     }
   }
@@ -95,27 +102,35 @@ fn search_side(key: TemplateKey, side: Side, edit known: Comparisons) -> Bool {
   true
 }
 
-type Decision = approve | send_back(Reason) | revoke(Reason, Search)
-
-fn decide(reviewer: Reviewer, request: Request, key: TemplateKey, decision: Decision) -> Response {
+fn try_to_decide(
+  reviewer: Reviewer,
+  request: Request,
+  key: TemplateKey,
+  decision: Decision,
+  search: Search,
+) -> Response {
   database.write(request, reviewer.caller, (state, tx) => {
     // A bad approval has to be stopped, even if the disk is nearly full.
-    if decision is :revoke(_, _) { tx.allow_when_full() }
+    if decision is :revoke(_) { tx.allow_when_full() }
 
     template = save(edit state, key, decision, Signature { reviewer: tx.user_id, at: times.now() })
     var reply = TemplateReply(state, key, template)
-    if decision is :revoke(_, search) {
-      wider = remaining.oldest(state, key, template.wording.parts, :wider, search.wider)
-      narrower = remaining.oldest(state, key, template.wording.parts, :narrower, search.narrower)
-      is_certain = wider.is_certain and narrower.is_certain
-      if not is_certain and not search.has_given_up {
-        tx.rollback()  // This lets the request write again.
-        return http.empty(too_early)
-      }
+    if decision is :approve { return http.json_of(200, reply) }
 
-      reply.still_covered_by = wider.ids.first()
+    wider = remaining.oldest(state, key, template.wording.parts, :wider, search.wider)
+    reply.still_covered_by = wider.ids.first()
+    var is_certain = wider.is_certain
+    if decision is :revoke(_) {
+      narrower = remaining.oldest(state, key, template.wording.parts, :narrower, search.narrower)
       reply.narrower_approvals = narrower.ids
-      if search.has_given_up { reply.search_cut_short = true }
+      is_certain = is_certain and narrower.is_certain
+    }
+
+    if search.has_given_up {
+      reply.search_cut_short = true
+    } else if not is_certain {
+      tx.rollback()  // This lets the request write again.
+      return http.empty(too_early)
     }
 
     http.json_of(200, reply)
@@ -164,7 +179,7 @@ fn save(edit state: State, key: TemplateKey, decision: Decision, by: Signature) 
   match decision {
     :approve => template.sign(by, state.is_still_covered(key.0, template.status))
     :send_back(reason) => template.send_back(Objection { by, reason })
-    :revoke(reason, _) => template.revoke(Objection { by, reason })
+    :revoke(reason) => template.revoke(Objection { by, reason })
   } catch refusal {
     fail error.conflict("{refusal.reason}", code: "{refusal}")
   }

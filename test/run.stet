@@ -79,7 +79,7 @@ fn revoke_among_contrived_approvals(business: Registered) {
   })
 
   templates = tasks.map(texts, max_tasks: 10, text => submit(business, text))
-  duplicate = submit(business, texts[0])
+  (duplicate, unsigned) = (submit(business, texts[0]), submit(business, texts[0]))
   _ = tasks.map(templates + [duplicate], max_tasks: 10, template => approve(template))
   revoked = decide(templates[0], "revoke", `{"reason":"No"}`)
   if revoked.still_covered_by != duplicate.id { panic("a revocation doesn't name a duplicate") }
@@ -89,6 +89,13 @@ fn revoke_among_contrived_approvals(business: Registered) {
     client(business.key).get_json<Template>("/senders/{revoked.sender}/templates/{revoked.id}")
   if shown.status != "revoked" { panic("a revocation that was cut short isn't saved") }
   if shown.search_cut_short is not none { panic("a template's route says that it was cut short") }
+
+  returned = decide(unsigned, "return", `{"reason":"No"}`)
+  if returned.status != "returned" or returned.still_covered_by != duplicate.id {
+    panic("a return doesn't name a duplicate")
+  }
+
+  if returned.search_cut_short != true { panic("a return doesn't say that it was cut short") }
 }
 
 // The first copy is soon found to be wider, but ruling them all out as narrower takes too long.
