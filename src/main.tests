@@ -907,6 +907,67 @@ test "a reviewer is warned of the links and phone numbers that blanks can make" 
   })
 }
 
+fn Shop.warnings_of(self, text: Str) -> Text {
+  reply = @submit(text)
+  expect reply.text_at("status") == "pending"
+  reply.json_at("analysis.warnings")
+}
+
+test "an invisible character hides no warning" {
+  with_server(() => {
+    duka = open_shop("DUKA")
+    for invisible in ["\u{200b}", "\u{ad}", "\u{feff}", "\u{fe0f}", "\u{e0020}"] {
+      for gap in [invisible, invisible.repeat(2)] {
+        expect duka.warnings_of("Please call 07{gap}\{digits:8}") == `["phone_number"]`
+        expect duka.warnings_of("Pay at bit.{gap}ly/\{code:6}") == `["link"]`
+        expect duka.warnings_of("Please call 07{gap}\{digits:7}") == "[]"
+      }
+    }
+  })
+}
+
+test "an invisible character still counts in lengths and in matching" {
+  with_server(() => {
+    duka = open_shop("DUKA")
+    path = duka.add_approved("Please call 07\u{200b}\{digits:8}")
+    expect duka.client.get(path).int_at("analysis.max_length") == 23
+    expect_verdicts("Please call 07_12345678", ["\u{200b}"], ["", "\u{ad}"])
+  })
+}
+
+test "a run of characters that has :// is a link" {
+  with_server(() => {
+    duka = open_shop("DUKA")
+    for (text, warnings) in [
+      (`Pay us at http://41.90.{digits:3}.{digits:3}/{code:6}`, `["link"]`),
+      ("Pay us at http:\u{200b}//\{digits:9}", `["link"]`),
+      (`Pay us at http:/{text:1}{digits:8}`, `["link"]`),
+      (`Pay at http://41.90.1.2/x by {date}`, "[]"),
+      (`Pay us at 41.90.{digits:3}.{digits:3}/pay`, "[]"),
+      (`Paid KES {amount:9} on {date} at {time}.`, "[]"),
+    ] {
+      expect duka.warnings_of(text) == warnings
+    }
+  })
+}
+
+// A build that read invisible characters as any others, and never renewed a quota, wrote this. DUKA
+// had "Pay at bit.ly/{code:6}" approved, with U+200B after the dot. Its key was then replaced, and
+// it submitted "Hello".
+const data_before_renewed_quotas = embed "data_before_renewed_quotas/"
+
+test "a saved template shows the warning that it hid, and is otherwise as it was" {
+  with_server_on(data_before_renewed_quotas, () => {
+    path = paths_of("DUKA")[0]
+    expect status_of(path) == "approved"
+    expect_verdicts("Pay at bit._ly/x9", ["\u{200b}"], [""])
+    expect staff("amina").get(path).json_at("analysis")
+      == `{"min_length":16,"max_length":21,"plain_sms_parts":1,"max_sms_parts":1,`
+        + `"uncontrolled_length":6,"uncontrolled_percent":29,"longest_uncontrolled_stretch":6,`
+        + `"problems":[],"warnings":["link"]}`
+  })
+}
+
 // A build from before names and warnings wrote this, with one template approved for DUKA.
 const data_before_warnings = embed "data_before_warnings/"
 

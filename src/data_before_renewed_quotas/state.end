@@ -1,0 +1,2 @@
+
+3009904561 2678 9 2 1814
