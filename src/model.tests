@@ -1,6 +1,7 @@
 // A slow, plain version of the rules in README.md, for tests to compare the real one with. It calls
 // none of the real code.
 import time
+import unicode
 import ./blank { Blank, Kind }
 import ./wording { Part }
 
@@ -104,9 +105,13 @@ pub fn fillings(parts: [Part], alphabet: Str) -> List<List<Marked>> {
   })
 }
 
+fn as_seen(message: [Marked]) -> List<Marked> {
+  message.filter(marked => not unicode.is_default_ignorable(marked.c))
+}
+
 pub fn has_supplied_link(message: [Marked]) -> Bool {
-  message.split_where(marked => marked.c is ' ' | '\n' | '\r').any(run => {
-    var is_link = false
+  as_seen(message).split_where(marked => marked.c is ' ' | '\n' | '\r').any(run => {
+    var is_link = run.map(marked => "{marked.c}").join("").contains("://")
     for at in 1..run.size {
       if run[at - 1].c == '.' and run[at].c is 'a'..='z' | 'A'..='Z' { is_link = true }
     }
@@ -116,7 +121,7 @@ pub fn has_supplied_link(message: [Marked]) -> Bool {
 }
 
 pub fn has_supplied_number(message: [Marked]) -> Bool {
-  message
+  as_seen(message)
     .split_where(marked => marked.c is not '0'..='9')
     .any(run => run.size >= 10 and run.any(marked => marked.is_supplied))
 }

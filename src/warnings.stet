@@ -1,8 +1,9 @@
 // What a reviewer should know that a template's blanks could make. Nothing is decided by these.
 part proofs/warnings, proofs/links, proofs/phone_numbers
 
+import unicode
 import ./blank { Blank, Scan, values_keep_to_their_alphabet }
-import ./wording { Part, fits, longest_message, longest_value, repeated }
+import ./wording { Message, Part, fits, longest_message, longest_value, repeated }
 
 pub type Warning = link | phone_number
 
@@ -16,17 +17,33 @@ pub fn of(parts: [Part]) -> List<Warning> {
   found
 }
 
-// Lets a claim speak of every character of every message.
+// Lets a claim speak of every character of every message, as a reader sees it.
 spec data Position { message: List<Char>, at: Int }
 
-// Whether the message fits, in some way that has a blank supply its character at `at`. Once that
-// character has been passed, the rest only has to fit.
+spec fn as_seen(value: [Char]) -> [Char] { value.filter(c => not unicode.is_default_ignorable(c)) }
+
+spec fn can_look_like(part: Part, seen: [Char]) -> Bool {
+  any value: Message { part.allows(value.chars) and as_seen(value.chars) == seen }
+}
+
+// Whether a message that fits looks like this one, once its invisible characters are left out.
+spec fn seems_to_fit(parts: [Part], message: [Char]) -> Bool {
+  decreases parts.size
+
+  if parts.is_empty() { return message.is_empty() }
+  any cut in 0..=message.size {
+    can_look_like(parts[0], message[..cut]) and seems_to_fit(parts[1..], message[cut..])
+  }
+}
+
+// Whether the message seems to fit, in some way that has a blank supply its character at `at`. Once
+// that character has been passed, the rest only has to seem to fit.
 spec fn supplies(parts: [Part], message: [Char], at: Int) -> Bool {
   decreases parts.size
 
-  if at < 0 { return fits(parts, message) }
+  if at < 0 { return seems_to_fit(parts, message) }
   not parts.is_empty() and any cut in 0..=message.size {
-    parts[0].allows(message[..cut])
+    can_look_like(parts[0], message[..cut])
       and (at >= cut or parts[0] is :blank(_))
       and supplies(parts[1..], message[cut..], at - cut)
   }
@@ -40,13 +57,21 @@ pub spec fn blank_can_be_in_link(parts: [Part]) -> Bool {
   }
 }
 
-// Whether there's a dot and a letter, with no space or line break between them and this character.
+// Whether there's a mark of a link, with no space or line break between it and this character.
 spec fn is_in_link(message: [Char], at: Int) -> Bool {
-  0 <= at < message.size and any dot in 0..message.size - 1 {
-    message[dot] == '.'
-      and message[dot + 1] is 'A'..='Z' | 'a'..='z'
-      and every between in min(at, dot)..=max(at, dot) { message[between] is not ' ' | '\n' | '\r' }
+  0 <= at < message.size and any end in 0..message.size {
+    is_end_of_mark(message, end)
+      and every between in min(at, end)..=max(at, end) { message[between] is not ' ' | '\n' | '\r' }
   }
+}
+
+// A link's mark is a dot and a letter, or "://".
+spec fn is_end_of_mark(message: [Char], end: Int) -> Bool {
+  (1 <= end < message.size and message[end - 1] == '.' and message[end] is 'A'..='Z' | 'a'..='z')
+    or (2 <= end < message.size
+      and message[end - 2] == ':'
+      and message[end - 1] == '/'
+      and message[end] == '/')
 }
 
 // Every blank can be filled without a space, so only fixed text has to end a word.

@@ -1,3 +1,4 @@
+import unicode
 import ./model
 import ./wording { Wording }
 
@@ -44,6 +45,25 @@ test "every small template's link warning agrees with trying each filling" {
   }
 }
 
+test "the link warning also agrees with each filling around :// and invisible characters" {
+  pieces: List<Text> = [
+    ":",
+    "/",
+    `{text:1}`,
+    "\u{200b}",
+    ".",
+    "a",
+    " ",
+    `{digits:1}`,
+    `{date}`,
+    `{time}`,
+  ]
+  for source in model.joinings(pieces, 4) + model.joinings(pieces[..4], 5) {
+    fillings = model.fillings(Wording.parse(source).parts, "1a.:/\u{200b}")
+    expect warns(source, :link) == fillings.any(filling => model.has_supplied_link(filling))
+  }
+}
+
 test "a phone number needs ten ASCII digits in a row, and a blank to supply one" {
   for source in [`{phone}`, `{code:10}`, `{date}123456`, `12345678{time}`, `0712345678{text:1}`] {
     expect warns(source, :phone_number)
@@ -68,11 +88,28 @@ test "every small template's phone number warning agrees with trying each fillin
     `{date}`,
     `{time}`,
     `{phone}`,
+    "\u{200b}",
   ]
 
   for source in model.joinings(pieces, 3) + model.joinings(pieces[2..5] + pieces[8..11], 4) {
-    fillings = model.fillings(Wording.parse(source).parts, "1a.")
+    fillings = model.fillings(Wording.parse(source).parts, "1a.\u{200b}")
     expect warns(source, :phone_number)
       == fillings.any(filling => model.has_supplied_number(filling))
+  }
+}
+
+test "no invisible character hides a warning, wherever it's put" {
+  source = each(`07{digits:7}1`, `{code:1}.a`, `a://{digits:1}`, `:/{text:1}`)
+  parts = Wording.parse(source).parts
+  expect not of(parts).is_empty()
+  for code in 0..=0x10ffff {
+    c = Char.of(u32(code)) else continue
+    if not unicode.is_default_ignorable(c) { continue }
+
+    for at in 0..=parts.size {
+      var padded = copy parts
+      padded.insert(at, :fixed(c))
+      expect of(padded) == of(parts)
+    }
   }
 }
