@@ -19,7 +19,7 @@
 10. `still_covered_by` only names an approved template of the same sender that every message of the returned or revoked one fits, and is never missing while the same wording is still approved.
 11. Every message that passed under an earlier release still passes on the same data. So a saved template with over 40 blanks, or with a length that begins with a zero, still opens, can be decided on and passes messages.
 12. A decision's time is the clock's own, to the millisecond.
-13. If a template has no `link` warning, no blank supplies any part of a link in a message that fits it. Likewise for `phone_number` and ten digits in a row.
+13. If a template has no `link` warning, no blank supplies any part of a link in a message that fits it. Likewise for `phone_number` and ten digits in a row. A message is read without its invisible characters, so one in fixed text never hides a warning.
 14. Rules 1, 2, 4 and 5 hold for digits, names, phones and times as for the older blanks, and are checked as strongly.
 15. A saved template keeps its status and its measures when blanks or warnings are added. A warning changes no status, signature or check.
 16. Once a covered template is approved, revoking the approval that covered it stops none of its messages.

@@ -115,13 +115,17 @@ order, and changes no status, signature or check.
 
 | Warning | Some way of filling the blanks makes |
 |-|-|
-| `link` | A link of which a blank supplies at least one character. A link is a whole run of characters between spaces, line breaks or the message's ends, in which a dot is directly followed by an ASCII letter |
+| `link` | A link of which a blank supplies at least one character. A link is a whole run of characters between spaces, line breaks or the message's ends, which has `://` in it, or a dot directly followed by an ASCII letter |
 | `phone_number` | Ten or more ASCII digits in a row, of which a blank supplies at least one |
+
+Both read a message as if its invisible characters weren't there. Those are Unicode's default ignorable code
+points, such as U+00AD, U+200B, U+FEFF, the variation selectors and the tags. They still count in lengths
+and in matching.
 
 So `bit.ly/{digits:4}` and `0{amount:9}` get a warning, and a link or a number that's wholly fixed text
 doesn't. A template with no warning still needs reading. A name can say something misleading, such as
-"your account is blocked". A spaced-out number, such as `0712 345 678`, isn't noticed, and nor is a
-disguised link, such as `bit dot ly`.
+"your account is blocked". A spaced-out number, such as `0712 345 678`, isn't noticed. Nor is a
+numeric address without `://`, such as `41.90.1.2/pay`, or a disguised link, such as `bit dot ly`.
 
 ## Moving to a tighter template
 
@@ -191,8 +195,8 @@ The proofs hold for every input, but they share these gaps:
   digits and `,` `.` `/` `+` `:`. `longest_uncontrolled_stretch` is exactly the most that they can add
   without two fixed letters between blanks.
 - A template shows `link` just when a blank can supply part of a link, and `phone_number` just when one
-  can supply one of ten digits in a row. That's by the definitions above, which miss a numeric address
-  such as `http://41.90.1.2/x`, and a link or a number that an invisible character breaks up.
+  can supply one of ten digits in a row. That's by the definitions above, so no invisible character hides
+  either. Which characters are invisible is taken from the library's Unicode tables.
 - A template has `earlier_objections` just when it's pending, or covered and not lapsed. They're its own
   sender's returned or revoked templates of that wording: the five with the highest ids, or all if there
   are fewer, highest first.

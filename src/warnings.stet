@@ -1,9 +1,10 @@
 // What a reviewer should know that a template's blanks could make. Nothing is decided by these.
+// They read a message as if its invisible characters weren't there.
 part proofs/warnings, proofs/links, proofs/phone_numbers
 
 import unicode
 import ./blank { Blank, Scan, values_keep_to_their_alphabet }
-import ./wording { Message, Part, fits, longest_message, longest_value, repeated }
+import ./wording { Message, Part, longest_value, repeated }
 
 pub type Warning = link | phone_number
 
@@ -16,6 +17,8 @@ pub fn of(parts: [Part]) -> List<Warning> {
   if can_make_phone_number(parts) { found.push(:phone_number) }
   found
 }
+
+fn is_invisible(part: Part) -> Bool { part is :fixed(c) and unicode.is_default_ignorable(c) }
 
 // Lets a claim speak of every character of every message, as a reader sees it.
 spec data Position { message: List<Char>, at: Int }
@@ -90,25 +93,41 @@ fn can_make_link(parts: [Part]) -> Bool {
 }
 
 // What the parts since the last fixed space or line break can make.
-data Word { has_blank: Bool = false, has_dot_and_letter: Bool = false, ends_in_dot: Bool = false }
+data Word {
+  has_blank: Bool = false,
+  has_mark: Bool = false,
+  ends_in_dot: Bool = false,
+  ends_in_colon: Bool = false,
+  ends_in_colon_slash: Bool = false,
+}
 
-fn Word.is_link(self) -> Bool { @has_blank and @has_dot_and_letter }
+fn Word.is_link(self) -> Bool { @has_blank and @has_mark }
 
 fn Word.after(self, part: Part) -> Word {
+  if is_invisible(part) { return self }
   match part {
     :fixed(' ' | '\n' | '\r') => Word {}
     :fixed(c) => Word {
       has_blank: @has_blank,
-      has_dot_and_letter: @has_dot_and_letter or (@ends_in_dot and c is 'A'..='Z' | 'a'..='z'),
+      has_mark: @has_mark
+        or (@ends_in_dot and c is 'A'..='Z' | 'a'..='z')
+        or (@ends_in_colon_slash and c == '/'),
       ends_in_dot: c == '.',
+      ends_in_colon: c == ':',
+      ends_in_colon_slash: @ends_in_colon and c == '/',
     }
-    // An amount's dot always has a digit after it, so only free text has one that counts.
+    // Free text can be any one character of a mark, or a whole one if it has room for two.
+    :blank(Blank { kind: :text, max, .. }) => Word {
+      has_blank: true,
+      has_mark: @has_mark or @ends_in_dot or @ends_in_colon_slash or max >= 2,
+      ends_in_dot: true,
+      ends_in_colon: true,
+      ends_in_colon_slash: @ends_in_colon,
+    }
+    // In any other blank, a dot, a colon or a slash has a digit on each side.
     :blank(blank) => Word {
       has_blank: true,
-      has_dot_and_letter: @has_dot_and_letter
-        or (@ends_in_dot and blank.kind is :code | :name | :text)
-        or (blank.kind is :text and blank.max >= 2),
-      ends_in_dot: blank.kind is :text,
+      has_mark: @has_mark or (@ends_in_dot and blank.kind is :code | :name),
     }
   }
 }
@@ -167,6 +186,7 @@ fn Row.continued_into(self, part: Part) -> Row {
 }
 
 fn Row.after(self, part: Part) -> Row {
+  if is_invisible(part) { return self }
   match part {
     :blank(Blank { kind: :date, .. }) => Row { length: 4, has_blank: true }
     :blank(Blank { kind: :time, .. }) => Row { length: 2, has_blank: true }

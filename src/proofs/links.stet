@@ -7,18 +7,30 @@ spec fn finds_link(parts: [Part], word: Word) -> Bool {
   word.is_link() or (not parts.is_empty() and finds_link(parts[1..], word.after(parts[0])))
 }
 
-// Whether the rest of a message makes a link, with its dot at `dot` and a blank's character at
-// `at`. A position below 0 is in the word that came before.
-spec fn makes_link(word: Word, rest: [Char], dot: Int, at: Int) -> Bool {
+// Whether the rest of a message makes a link, with its mark's last character at `end` and a blank's
+// character at `at`. A position below 0 is in the word that came before.
+spec fn makes_link(word: Word, rest: [Char], end: Int, at: Int) -> Bool {
   at < rest.size
-    and dot + 1 < rest.size
+    and end < rest.size
     and (at >= 0 or word.has_blank)
-    and (if dot < -1 { word.has_dot_and_letter } else { rest[dot + 1] is 'A'..='Z' | 'a'..='z' })
-    and (dot != -1 or word.ends_in_dot)
-    and (dot < 0 or rest[dot] == '.')
+    and completes_mark(word, rest, end)
     and every between in 0..rest.size {
-      if min(at, dot) <= between <= max(at, dot) { rest[between] is not ' ' | '\n' | '\r' }
+      if min(at, end) <= between <= max(at, end) { rest[between] is not ' ' | '\n' | '\r' }
     }
+}
+
+spec fn completes_mark(word: Word, rest: [Char], end: Int) -> Bool {
+  if end < 0 { return word.has_mark }
+  if end >= rest.size { return false }
+  if rest[end] is 'A'..='Z' | 'a'..='z' {
+    return if end == 0 { word.ends_in_dot } else { rest[end - 1] == '.' }
+  }
+
+  rest[end] == '/' and match end {
+    0 => word.ends_in_colon_slash
+    1 => word.ends_in_colon and rest[0] == '/'
+    else => rest[end - 2] == ':' and rest[end - 1] == '/'
+  }
 }
 
 proof fn link_search_is_exact(parts: [Part]) {
@@ -26,44 +38,51 @@ proof fn link_search_is_exact(parts: [Part]) {
 
   if finds_link(parts, Word {}) {
     link_example_is_real(parts, Word {})
+    spec example = link_example(parts, Word {})
+    spec spot = Position { message: example.message, at: example.at }
+    prove is_end_of_mark(spot.message, example.end)
+    prove is_in_link(spot.message, spot.at)
   } else {
     prove every spot: Position {
-      every dot in 0..spot.message.size {
-        if makes_link(Word {}, spot.message, dot, spot.at)
+      every end in 0..spot.message.size {
+        if makes_link(Word {}, spot.message, end, spot.at)
             and supplies(parts, spot.message, spot.at) {
           finds_link(parts, Word {})
         }
       }
     } by {
-      link_is_found(parts, Word {}, spot.message, dot, spot.at)
+      link_is_found(parts, Word {}, spot.message, end, spot.at)
     }
   }
 }
 
 // ## No link is missed
 
-proof fn link_is_found(parts: [Part], word: Word, rest: [Char], dot: Int, at: Int) {
-  require supplies(parts, rest, at), makes_link(word, rest, dot, at)
+proof fn link_is_found(parts: [Part], word: Word, rest: [Char], end: Int, at: Int) {
+  require supplies(parts, rest, at), makes_link(word, rest, end, at)
   claim finds_link(parts, word)
   decreases parts.size
 
-  if parts.is_empty() or word.is_link() { return }
+  if parts.is_empty() or word.is_link() or word.after(parts[0]).is_link() { return }
   prove every cut in 0..=rest.size {
     if is_cut_at(parts, rest, at, cut) { finds_link(parts[1..], word.after(parts[0])) }
   } by {
-    link_outlasts_part(parts[0], word, rest, dot, at, cut)
-    link_is_found(parts[1..], word.after(parts[0]), rest[cut..], dot - cut, at - cut)
+    looks_are_plausible(parts[0], rest[..cut])
+    link_outlasts_part(parts[0], word, rest, end, at, cut)
+    link_is_found(parts[1..], word.after(parts[0]), rest[cut..], end - cut, at - cut)
   }
 }
 
-proof fn link_outlasts_part(part: Part, word: Word, rest: [Char], dot: Int, at: Int, cut: Int) {
-  require 0 <= cut <= rest.size, part.allows(rest[..cut]), at < 0 or at >= cut or part is :blank(_)
-  require makes_link(word, rest, dot, at), not word.is_link()
-  claim makes_link(word.after(part), rest[cut..], dot - cut, at - cut)
+proof fn link_outlasts_part(part: Part, word: Word, rest: [Char], end: Int, at: Int, cut: Int) {
+  require 0 <= cut <= rest.size, is_plausible(part, rest[..cut])
+  require at < 0 or at >= cut or part is :blank(_)
+  require makes_link(word, rest, end, at), not word.is_link(), not word.after(part).is_link()
+  claim makes_link(word.after(part), rest[cut..], end - cut, at - cut)
 
-  if part is :blank(blank) {
+  if part is :blank(blank) and blank.kind is not :text {
     values_keep_to_their_alphabet(blank.kind.start(), rest[..cut])
     if blank.kind is :amount { amount_ends_in_digit(blank.kind.start(), rest[..cut]) }
+    if blank.kind is :date | :time { punctuation_is_in_place(blank, rest[..cut]) }
   }
 }
 
@@ -77,47 +96,67 @@ proof fn amount_ends_in_digit(scan: Scan, value: [Char]) {
 
 // ## Every link that's found can be made
 
-spec data LinkExample { message: List<Char>, dot: Int, at: Int }
+spec data LinkExample { message: List<Char>, end: Int, at: Int }
 
 spec fn link_example(parts: [Part], word: Word) -> LinkExample {
   decreases parts.size
 
   if word.is_link() or parts.is_empty() {
-    return LinkExample { message: longest_message(parts, 'a'), dot: -2, at: -1 }
+    return LinkExample { message: plain_message(parts), end: -1, at: -1 }
   }
 
-  rest = link_example(parts[1..], word.after(parts[0]))
-  value = link_value(parts[0], word, rest.dot)
+  with_part(parts[0], word, link_example(parts[1..], word.after(parts[0])))
+}
+
+// Puts a value before the example that gives it what it needs.
+spec fn with_part(part: Part, word: Word, rest: LinkExample) -> LinkExample {
+  value = link_value(part, word, rest)
   LinkExample {
     message: value + rest.message,
-    dot: moved_dot(word, value, rest.dot),
-    at: moved(parts[0], value, rest.at),
+    end: moved_end(word, value, rest.end),
+    at: moved(part, value, rest.at),
   }
 }
 
-// A value that gives the rest of a message what it needs, if that has its dot at `dot`.
-spec fn link_value(part: Part, word: Word, dot: Int) -> [Char] {
-  if part is :blank(blank) and blank.kind is :text {
-    if dot == -1 { return repeated('.', blank.max) }
-    if dot < -1 and not word.ends_in_dot { return ['.'] + repeated('a', blank.max - 1) }
+spec fn link_value(part: Part, word: Word, rest: LinkExample) -> [Char] {
+  :blank(Blank { kind: :text, max, .. }) = part else return plain_look(part)
+  if rest.end < 0 {
+    [if word.ends_in_dot { 'a' } else if word.ends_in_colon_slash { '/' } else { '.' }]
+      + repeated('a', max - 1)
+  } else {
+    is_slash = rest.message.get(rest.end) == '/'
+    repeated(if not is_slash { '.' } else if rest.end == 0 { '/' } else { ':' }, max)
   }
-
-  longest_value(part, 'a')
 }
 
-spec fn moved_dot(word: Word, value: [Char], dot: Int) -> Int {
-  if dot >= -1 { return value.size + dot }
-  if word.has_dot_and_letter { -2 } else if word.ends_in_dot { -1 } else { 0 }
+spec fn moved_end(word: Word, value: [Char], end: Int) -> Int {
+  if end >= 0 { return value.size + end }
+  if word.has_mark { return -1 }
+  if word.ends_in_dot or word.ends_in_colon_slash { 0 } else { 1 }
 }
 
-proof fn link_value_is_allowed(part: Part, word: Word, dot: Int) {
-  claim part.allows(link_value(part, word, dot))
-  claim part is :fixed(_) or every c in link_value(part, word, dot) { c is not ' ' | '\n' | '\r' }
+proof fn link_value_is_real(part: Part, word: Word, rest: LinkExample) {
+  spec value = link_value(part, word, rest)
+  claim can_look_like(part, value)
+  claim part is :fixed(_) or every c in value { c is not ' ' | '\n' | '\r' }
 
-  wording.longest_value_is_allowed(part, 'a')
-  if part is :blank(blank) and blank.kind is :text {
-    wording.letters_complete(:text, '.', blank.max)
+  if part is :blank(Blank { kind: :text, max, .. }) {
+    wording.letters_complete(:text, 'a', max - 1)
+    wording.letters_complete(:text, value[0], max)
+    visible_looks_like_itself(part, value)
+  } else {
+    plain_look_is_real(part)
   }
+}
+
+proof fn link_takes_in_part(part: Part, word: Word, rest: LinkExample) {
+  require makes_link(word.after(part), rest.message, rest.end, rest.at), not word.is_link()
+  require not word.after(part).is_link() or (rest.end < 0 and rest.at < 0)
+
+  spec example = with_part(part, word, rest)
+  claim makes_link(word, example.message, example.end, example.at)
+
+  link_value_is_real(part, word, rest)
 }
 
 proof fn link_example_is_real(parts: [Part], word: Word) {
@@ -125,16 +164,18 @@ proof fn link_example_is_real(parts: [Part], word: Word) {
 
   spec example = link_example(parts, word)
   claim supplies(parts, example.message, example.at)
-    and makes_link(word, example.message, example.dot, example.at)
+    and makes_link(word, example.message, example.end, example.at)
 
   decreases parts.size
 
   if word.is_link() {
-    wording.longest_message_fits(parts, 'a')
+    plain_message_seems_to_fit(parts)
     return
   }
 
   link_example_is_real(parts[1..], word.after(parts[0]))
   spec rest = link_example(parts[1..], word.after(parts[0]))
-  link_value_is_allowed(parts[0], word, rest.dot)
+  link_value_is_real(parts[0], word, rest)
+  link_takes_in_part(parts[0], word, rest)
+  joined_supplies(parts, link_value(parts[0], word, rest), rest.message, example.at)
 }

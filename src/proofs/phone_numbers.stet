@@ -53,6 +53,7 @@ proof fn number_is_found(parts: [Part], row: Row, rest: [Char], from: Int, to: I
   prove every cut in 0..=rest.size {
     if is_cut_at(parts, rest, at, cut) { finds_number(parts[1..], row.after(parts[0])) }
   } by {
+    looks_are_plausible(parts[0], rest[..cut])
     number_outlasts_part(parts[0], row, rest, from, to, at, cut)
     number_is_found(
       parts[1..],
@@ -74,22 +75,17 @@ proof fn number_outlasts_part(
   at: Int,
   cut: Int,
 ) {
-  require 0 <= cut <= rest.size, part.allows(rest[..cut]), at < 0 or at >= cut or part is :blank(_)
+  require 0 <= cut <= rest.size, is_plausible(part, rest[..cut])
+  require at < 0 or at >= cut or part is :blank(_)
   require makes_number(row, rest, from, to, at), to > 0
   require not row.continued_into(part).is_phone_number()
   claim to > cut
     and makes_number(row.after(part), rest[cut..], max(from - cut, 0), to - cut, at - cut)
 
-  if part is :blank(blank) {
+  if part is :blank(blank) and blank.kind is not :text {
     values_keep_to_their_alphabet(blank.kind.start(), rest[..cut])
     punctuation_is_in_place(blank, rest[..cut])
   }
-}
-
-proof fn punctuation_is_in_place(blank: Blank, value: [Char]) {
-  require blank.allows(value)
-  claim if blank.kind is :date { value[2] == '/' and value[5] == '/' }
-  claim if blank.kind is :time { value[2] == ':' }
 }
 
 // ## Every number that's found can be made
@@ -103,7 +99,7 @@ spec fn number_example(parts: [Part], row: Row) -> NumberExample {
   value = most_digits(parts[0])
   if row.continued_into(parts[0]).is_phone_number() {
     return NumberExample {
-      message: value + longest_message(parts[1..], 'a'),
+      message: value + plain_message(parts[1..]),
       from: 0,
       to: leading_digits(parts[0]),
       at: if row.has_blank { -1 } else { 0 },
@@ -125,7 +121,7 @@ spec fn most_digits(part: Part) -> [Char] {
       '2', '5', '4', '7', '1', '2', '3', '4', '5', '6', '7', '8',
     ]
     :blank(Blank { kind: :code, max, .. }) => repeated('1', max)
-    else => longest_value(part, '1')
+    else => if is_invisible(part) { [] } else { longest_value(part, '1') }
   }
 }
 
@@ -137,9 +133,9 @@ spec fn moved_start(part: Part, from: Int) -> Int {
   most_digits(part).size + if from > 0 { from } else { -trailing_digits(part) }
 }
 
-proof fn most_digits_is_allowed(part: Part) {
+proof fn most_digits_is_real(part: Part) {
   spec value = most_digits(part)
-  claim part.allows(value) and leading_digits(part) <= value.size
+  claim can_look_like(part, value) and leading_digits(part) <= value.size
   claim every digit in 0..value.size {
     if digit < leading_digits(part) or digit >= value.size - trailing_digits(part) {
       value[digit] is '0'..='9'
@@ -148,6 +144,7 @@ proof fn most_digits_is_allowed(part: Part) {
 
   wording.longest_value_is_allowed(part, '1')
   if part is :blank(blank) { wording.letters_complete(:code, '1', blank.max) }
+  if is_invisible(part) { plain_look_is_real(part) } else { visible_looks_like_itself(part, value) }
 }
 
 proof fn number_example_is_real(parts: [Part], row: Row) {
@@ -160,12 +157,13 @@ proof fn number_example_is_real(parts: [Part], row: Row) {
   decreases parts.size
 
   spec value = most_digits(parts[0])
-  most_digits_is_allowed(parts[0])
+  most_digits_is_real(parts[0])
   if row.continued_into(parts[0]).is_phone_number() {
-    wording.longest_message_fits(parts[1..], 'a')
-    wording.joined_fits(parts, value, longest_message(parts[1..], 'a'))
+    plain_message_seems_to_fit(parts[1..])
+    joined_supplies(parts, value, plain_message(parts[1..]), example.at)
     return
   }
 
   number_example_is_real(parts[1..], row.after(parts[0]))
+  joined_supplies(parts, value, number_example(parts[1..], row.after(parts[0])).message, example.at)
 }

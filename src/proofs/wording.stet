@@ -85,7 +85,7 @@ pub proof fn longest_message_fits(parts: [Part], free_text: FreeChar) {
   joined_fits(parts, longest_value(parts[0], free_text), longest_message(parts[1..], free_text))
 }
 
-pub proof fn joined_fits(parts: [Part], value: [Char], rest: [Char]) {
+proof fn joined_fits(parts: [Part], value: [Char], rest: [Char]) {
   require not parts.is_empty(), parts[0].allows(value), fits(parts[1..], rest)
   claim fits(parts, value + rest)
 }
