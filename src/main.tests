@@ -973,8 +973,7 @@ const data_before_warnings = embed "data_before_warnings/"
 
 test "a template from before the warnings has them, and is otherwise as it was" {
   with_server_on(data_before_warnings, () => {
-    key = staff("root").post("/senders/DUKA/key", "").text_at("key")
-    duka = Shop { sender: "DUKA", client: with_key("DUKA", key) }
+    duka = replace_key("DUKA")
     page = duka.client.get(duka.templates())
     id = page.text_at("templates.0.id")
     expect page.text_at("templates.0.text") == `Dear {text:25}, welcome.`
@@ -1381,6 +1380,71 @@ test "a return whose search runs out of time is saved, and only its own reply sa
     start([])
     shown = duka.client.get(promotion)
     expect shown.text_at("status") == "returned" and not shown.contains("search_cut_short")
+  })
+}
+
+// ## The quota
+
+fn replace_key(sender: Str) -> Shop {
+  key = staff("root").post("/senders/{sender}/key", "").text_at("key")
+  Shop { sender, client: with_key(sender, key) }
+}
+
+fn Shop.flood(self, count: Int) {
+  for _ in 0..count { expect @submit("Hello").status() == 201 }
+}
+
+fn Shop.expect_no_room(self) {
+  reply = @submit("Hello")
+  expect reply.status() == 409
+  expect reply.body == `{"error":"conflict","message":"This sender has too many templates."}`
+}
+
+// Returns the JSON of each of DUKA's templates, oldest first.
+fn all_templates() -> List<Text> {
+  var found = List<Text>(), cursor = ""
+  loop {
+    reply = staff("amina").get("/senders/DUKA/templates?limit=100&from={cursor}")
+    page = json.parse(reply.body)
+    for item in page.at("templates").items() { found.push(item.json()) }
+    cursor = page.at("next").opt_text() else return found.reversed()
+  }
+}
+
+test "a new key gives a sender room for 5,000 more templates, and nothing else does" {
+  set_time_limit(5m)
+  with_server(() => {
+    stolen = open_shop("DUKA")
+    first = stolen.add("Hello")
+    stolen.flood(4999)
+    stolen.expect_no_room()
+    expect send_back("amina", first).status() == 200
+    expect stolen.client.post("/senders/DUKA/key", "").status() == 403
+    stolen.expect_no_room()
+
+    before = all_templates()
+    duka = replace_key("DUKA")
+    expect duka.submit(`Your code is {digits:6}`).status() == 201
+    kill()
+    start([])
+    duka.flood(4999)
+    duka.expect_no_room()
+
+    after = all_templates()
+    expect after.size == 10_000 and after[..5000] == before
+  })
+}
+
+// DUKA's key in `data_before_renewed_quotas`.
+const saved_key = "b49c50b4252ee1abc122694c625ba5ea"
+
+test "all of a saved sender's templates count, until its key is next replaced" {
+  set_time_limit(5m)
+  with_server_on(data_before_renewed_quotas, () => {
+    duka = Shop { sender: "DUKA", client: with_key("DUKA", saved_key) }
+    duka.flood(4998)
+    duka.expect_no_room()
+    expect replace_key("DUKA").submit("Hello").status() == 201
   })
 }
 
