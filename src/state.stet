@@ -68,6 +68,8 @@ pub fn State.sender_with_key(self, key_hash: Str) -> Text? {
   sender
 }
 
+fn State.quota_used(self, sender: Str) -> Int { @templates.count_under(sender) }
+
 pub fn State.newest_id(self, sender: Str) -> Text? {
   claim if result is some(newest) { @templates.row((sender, newest)) is not none }
   claim every id: Text {
@@ -196,7 +198,7 @@ pub State is saved_state.Stored {
     proved require kept_lapsed_is_final
 
     within_quota = templates.all_changes(before.templates, ((sender, _), was, _) => {
-      was is not none or templates.count_under(sender) <= max_templates_per_sender
+      was is not none or after.quota_used(sender) <= max_templates_per_sender
     })
 
     tx.guard_rule(
@@ -204,6 +206,14 @@ pub State is saved_state.Stored {
       within_quota,
       message: "This sender has too many templates.",
     )
+
+    // Whatever was done with an old key, the business isn't locked out by it.
+    quota_is_renewed = senders.all_changes(before.senders, (sender, was, now) => {
+      was is none or now?.key_hash == was?.key_hash or after.quota_used(sender) == 0
+    })
+
+    kept_quota_is_renewed = tx.keeps_rule("a new key has the whole quota", quota_is_renewed)
+    proved require kept_quota_is_renewed
 
     if not tx.skips_proof {
       proved require if before.covers_are_right() { after.covers_are_right() }
