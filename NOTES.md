@@ -26,6 +26,7 @@
 17. Approving a covered template lets no message pass that was stopped just before, and changes no other template. So a lapsed template is never signed.
 18. `narrower_approvals` only names approved templates of the same sender whose every message fits the revoked one.
 19. No search keeps a return or a revocation from being saved.
+20. Only an admin can give a sender more room. Replacing a key gives it the whole quota, and removes and changes no template.
 
 ## Other rules
 The owner has settled these, as built:
@@ -34,7 +35,7 @@ The owner has settled these, as built:
 - The business declares the category. A reviewer who disagrees returns the template.
 - Any one reviewer revokes, one approval at a time.
 - A signature outlasts its reviewer, so it still counts once they're removed.
-- The quota stays at 5,000 templates for each sender, with none in bytes.
+- The quota is 5,000 templates since the sender's key was last replaced, with none in bytes. For a sender that an earlier release saved, all count until its next replacement.
 - A reply's timing may show shared load.
 - Free text and amounts may hold links and phone numbers, and long amounts aren't loose. The warnings tell the reviewer.
 - A return's or a revocation's search may stop after 5 seconds, or for lack of room. The decision is still saved, and its reply has `"search_cut_short": true`, which no other reply has.
@@ -59,6 +60,5 @@ These are our own choices:
 - A character is a Unicode code point. Nothing is trimmed, normalized or matched without regard to case.
 - A template's longest message is at most 1,600 characters, a reason is at most 2,000, and a request's body is at most 64 KiB.
 - Fixed text may have line breaks, but no other control character, direction mark or U+FFFD.
-- A sender keeps at most 5,000 templates, whatever their status, and further ones get 409.
 - A sender ID is 1 to 15 ASCII letters, digits, spaces, dots, underscores or hyphens, and begins and ends with a letter or digit. Two can't differ only in case.
 - The messages that the gateway asks about are never saved or logged.

@@ -36,7 +36,7 @@ approval covers gets `{"passes":false}`, also with status 200.
 | Route | Who | Body | What it does |
 |-|-|-|-|
 | `POST /senders` | admin | `sender` | Registers a sender ID, and shows its business's key once |
-| `POST /senders/:sender/key` | admin | | Replaces that key |
+| `POST /senders/:sender/key` | admin | | Replaces that key, and renews the sender's quota |
 | `POST /senders/:sender/templates` | its business | `text`, `category` | Submits a template |
 | `GET /senders/:sender/templates` | its business, reviewer | | Lists its templates, newest first |
 | `GET /senders/:sender/templates/:id` | its business, reviewer | | Shows one |
@@ -49,6 +49,10 @@ approval covers gets `{"passes":false}`, also with status 200.
 
 A list takes `?limit=` (1 to 100) and `?from=`, which is the last page's `next`. An error has an `error`
 code and a `message`. To retry a submission safely, send an `Idempotency-Key` header.
+
+A sender may submit 5,000 templates, whatever becomes of them, and further ones get 409. Only those since its
+key was last replaced count, so that's how an admin makes room after a stolen key or a retry loop. The
+earlier templates stay as they are, so a sender may come to hold over 5,000.
 
 ## Templates
 
@@ -174,6 +178,8 @@ The proofs hold for every input, but they share these gaps:
   route makes it pending. A short scam fits within the limits, so a reviewer still has to judge the blanks.
 - A new template has at most 40 blanks, and its text takes at most 7,000 bytes.
 
+**Proved of the quota:** no route replaces a sender's key and leaves any of its quota used.
+
 **Proved of a decision:**
 - An approved template has a signature, and an approved promotion has two different reviewers'.
 - No route approves a template that's too loose, even if it's covered or already in the queue. But a loose
@@ -216,7 +222,7 @@ The proofs hold for every input, but they share these gaps:
 
 **Checked on every write:** only an admin changes a sender, only its own business submits its
 templates, only a reviewer decides, in their own name and with a time that's within a minute of the
-store's, and a sender has at most 5,000 templates.
+store's, and a sender has submitted at most 5,000 templates since its key was last replaced.
 
 **Only tested:**
 - Reading a template's text, including refusals such as that of `{code:06}`, and the exact forms of
@@ -234,6 +240,7 @@ store's, and a sender has at most 5,000 templates.
 - That a signature, a return and a revocation have the clock's own time, to the millisecond.
 - That templates saved before the limits on blanks and leading zeros still open and pass messages,
   and that one saved before the warnings keeps its status, its measures and its messages.
+- That the quota counts just the templates since the key was replaced, or all that an earlier release saved.
 - That a covered template which an earlier build saved can be approved, and that one which is approved
   as its cover is revoked either takes over or lapses.
 - A reply's `status`, `problems`, `plain_sms_parts` and `uncontrolled_percent`, the order of its

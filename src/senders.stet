@@ -32,10 +32,10 @@ fn replace_key(admin: Admin, request: Request, sender: Str) -> Response {
   key = auth.new_token()
   database.write(request, admin.caller, (state, tx) => {
     tx.allow_when_full()  // A stolen key has to be stopped, even if it has filled the disk.
-    if not state.senders.update(sender, row => { row.key_hash = codec.hex(key.hash) }) {
-      fail error.not_found()
-    }
-
+    var row = error.found(state.senders.get(sender))
+    row.key_hash = codec.hex(key.hash)
+    row.templates_before_key = state.templates.count_under(sender)
+    state.senders.put(sender, row)
     http.json_of(200, SenderReply { sender }).with_token("key", key)
   })
 }

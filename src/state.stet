@@ -22,7 +22,12 @@ fn is_sender_id(id: Str) -> Bool {
 
 const separators = ascii_set(" ._-")
 
-pub data Sender { key_hash: Text }
+pub data Sender {
+  key_hash: Text,
+  // How many templates it had when its key was last replaced. Those don't count toward its quota.
+  templates_before_key: Size = 0,
+}
+
 pub data SenderIndexes { key_hash: store.Index<Text>, lower_case_id: store.Index<Text> }
 
 pub SenderIndexes is store.Indexes<Text, Sender> {
@@ -51,7 +56,7 @@ pub TemplateIndexes is store.Indexes<TemplateKey, Template> {
   }
 }
 
-const max_templates_per_sender = 5000
+const max_templates_per_key = 5000
 
 pub type State {
   pub senders: store.Table<Text, Sender, store.InMemory, SenderIndexes> = store.Table(),
@@ -68,7 +73,10 @@ pub fn State.sender_with_key(self, key_hash: Str) -> Text? {
   sender
 }
 
-fn State.quota_used(self, sender: Str) -> Int { @templates.count_under(sender) }
+// Templates are never removed, so this counts those since the key was replaced, and needs no clock.
+fn State.quota_used(self, sender: Str) -> Int {
+  @templates.count_under(sender) - (@senders.get(sender)?.templates_before_key else 0)
+}
 
 pub fn State.newest_id(self, sender: Str) -> Text? {
   claim if result is some(newest) { @templates.row((sender, newest)) is not none }
@@ -198,11 +206,11 @@ pub State is saved_state.Stored {
     proved require kept_lapsed_is_final
 
     within_quota = templates.all_changes(before.templates, ((sender, _), was, _) => {
-      was is not none or after.quota_used(sender) <= max_templates_per_sender
+      was is not none or after.quota_used(sender) <= max_templates_per_key
     })
 
     tx.guard_rule(
-      "a sender has at most 5,000 templates",
+      "a sender submits at most 5,000 templates with one key",
       within_quota,
       message: "This sender has too many templates.",
     )

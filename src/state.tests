@@ -30,13 +30,40 @@ test "only a sender's business can submit its templates" {
   expect (broken is none) == (role is :business and name == "DUKA")
 }
 
-test "a sender has at most 5,000 templates" {
+// DUKA has this many templates, and had them all when its key was replaced.
+fn with_earlier_templates(count: Size) -> State {
+  var state = State {}
+  state.senders.put("DUKA", Sender { key_hash: "1", templates_before_key: count })
+  for id in 0..count {
+    state.templates.put(("DUKA", "earlier {id}"), submitted("Karibu"))
+  }
+
+  state
+}
+
+test "a sender submits at most 5,000 templates with one key" {
   (count, template) = (each(5000, 5001), submitted("Karibu"))
-  broken = broken_rule(State {}, :business, "DUKA", state => {
+  broken = broken_rule(with_earlier_templates(each(0, 1, 5000)), :business, "DUKA", state => {
     for id in 0..count { state.templates.put(("DUKA", "{id}"), copy template) }
   })
 
   expect (broken is none) == (count == 5000)
+}
+
+test "a new key has the whole quota, and no more" {
+  new = Sender { key_hash: "2", templates_before_key: each(2, 3, 4) }
+  broken =
+    broken_rule(with_earlier_templates(3), :admin, "root", state => state.senders.put("DUKA", new))
+  expect broken
+    == if new.templates_before_key == 3 { none } else { "a new key has the whole quota" }
+}
+
+test "only an admin can give a sender more room" {
+  var before = with_earlier_templates(0)
+  before.templates.put(("DUKA", "1"), submitted("Karibu"))
+  (role, renewed) = (each(Role.all), Sender { key_hash: each("1", "2"), templates_before_key: 1 })
+  broken = broken_rule(before, role, "DUKA", state => state.senders.put("DUKA", renewed))
+  expect broken == if role is :admin { none } else { "only an admin can change a sender" }
 }
 
 test "another sender's templates don't count toward that limit" {
