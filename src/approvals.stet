@@ -55,14 +55,12 @@ spec fn approves(state: State, key: TemplateKey, category: Category, message: [C
 }
 
 fn oldest_match(state: State, sender: Str, category: Category, message: [Char]) -> Approval? {
-  for row in state.templates.all().under(sender) {
+  for row in state.templates.all_with_key(it => it.approved_as, (sender, category.name)) {
     invariant every id: Text {
       if approves(state, (sender, id), category, message) { _rest.rows_left().has((sender, id)) }
     }
 
-    template = row.value()
-    is_candidate = template.status is :approved and template.category == category
-    if is_candidate and matching.matches(template.wording.parts, message) {
+    if matching.matches(row.value().wording.parts, message) {
       return Approval { id: row.key().1, category }
     }
   }
@@ -85,7 +83,7 @@ pub fn for_template(state: State, sender: Str, new: Wording, category: Category)
 
   // One message rules out nearly every approval, in far less time than a comparison takes.
   sample = wording.filled(new.parts, free_text: 'a')
-  for row in state.templates.all().under(sender) {
+  for row in state.templates.all_with_key(it => it.approved, sender) {
     invariant every id: Text {
       if is_cover(state, (sender, id), new, category) and is_decided(state, (sender, id), new) {
         _rest.rows_left().has((sender, id))
@@ -93,7 +91,7 @@ pub fn for_template(state: State, sender: Str, new: Wording, category: Category)
     }
 
     template = row.value()
-    is_candidate = template.status is :approved and matching.matches(template.wording.parts, sample)
+    is_candidate = matching.matches(template.wording.parts, sample)
     if is_candidate and template.vouches_for(new, category) { return row.key().1 }
   }
 

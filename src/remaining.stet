@@ -128,7 +128,7 @@ pub fn oldest(
   }
 
   var found = Found {}
-  for row in state.templates.all().under(refused.0) {
+  for row in state.templates.all_with_key(it => it.approved, refused.0) {
     invariant found.ids.size < side.room() and is_oldest_first(found.ids)
     invariant every named in found.ids {
       other_approval(state, refused, named) is some(other)
@@ -150,7 +150,7 @@ pub fn oldest(
     }
 
     (id, template) = (row.key().1, row.value())
-    if id == refused.1 or template.status is not :approved { continue }
+    if id == refused.1 { continue }
 
     if template.wording.parts == parts or known.get(id) == true {
       found.ids.push(id)
@@ -179,13 +179,13 @@ pub fn compare_more(
 
   // One message rules out nearly every approval, in far less time than a comparison takes.
   sample = wording.filled(parts, free_text: 'a')
-  for row in state.templates.all().under(refused.0).after((refused.0, after)) {
+  for row in state.templates.all_with_key(it => it.approved, refused.0).after((refused.0, after)) {
     invariant if are_right(state, refused.0, parts, side, old known) {
       are_right(state, refused.0, parts, side, known)
     }
 
     (id, template) = (row.key().1, row.value())
-    if id == refused.1 or template.status is not :approved { continue }
+    if id == refused.1 { continue }
 
     theirs = template.wording.parts
     if theirs == parts { return (known, id) }

@@ -45,11 +45,20 @@ pub data TemplateIndexes {
   queue: store.Index<(Moment, Text)>,
   // What was returned or revoked, by its sender and its wording's fingerprint.
   objected: store.Index<(Text, u64)>,
+  // Approvals by sender, and by sender and category. A sender may hold any number of other
+  // templates, such as those that a stolen key left, and they mustn't slow a search.
+  approved: store.Index<Text>,
+  approved_as: store.Index<(Text, Text)>,
 }
 
 pub TemplateIndexes is store.Indexes<TemplateKey, Template> {
   fn add_keys(edit self, key: TemplateKey, template: Template) {
     if template.status is :pending { @queue.add((template.submitted_at, key.1)) }
+    if template.status is :approved {
+      @approved.add(key.0)
+      @approved_as.add((key.0, template.category.name))
+    }
+
     if template.status is :returned(_) | :revoked(_) {
       @objected.add((key.0, wording.fingerprint(template.wording.parts)))
     }

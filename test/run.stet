@@ -119,6 +119,34 @@ fn revoke_under_contrived_approvals(business: Registered) {
   if revoked.narrower_approvals != [narrower.id] { panic("what a search had found is dropped") }
 }
 
+// Several callers at once overrun each key's quota, and a decision is then made among what's left.
+fn flood_with_each_key(take business: Registered) {
+  (wide, narrow) = (submit(business, `Code {digits:4}`), submit(business, "Code 1"))
+  for template in [wide, narrow] { approve(template) }
+  for _ in 0..3 {
+    business =
+      client(token_of("root")).post_json<Registered>("/senders/{business.sender}/key", `{}`)
+    accepted = tasks.map_index(10, _ => List.filled_by(510, _ => has_room(business)))
+    if accepted.sum(batch => batch.count(is_saved => is_saved)) != 5000 {
+      panic("a new key's quota isn't 5,000")
+    }
+  }
+
+  if decide(wide, "revoke", `{"reason":"No"}`).narrower_approvals != [narrow.id] {
+    panic("a flood hides a narrower approval")
+  }
+}
+
+fn has_room(business: Registered) -> Bool {
+  body = json.object().put("text", "Hello").put("category", "transactional").finish()
+  call = web.Request { method: "POST", body: :json(body) }
+  match client(business.key).send("/senders/{business.sender}/templates", call).status() {
+    some(201) => true
+    some(409) => false
+    else => panic("a submission is neither saved nor refused")
+  }
+}
+
 fn main() {
   var server = start()
   duka = register("DUKA")
@@ -150,7 +178,7 @@ fn main() {
     if left != second.id { panic("an approved copy doesn't take over from its cover") }
   }
 
-  // Nearly as many approvals as a sender may have, which differ only at their ends.
+  // Nearly as many approvals as one key allows, which differ only at their ends.
   batches = tasks.map_index(10, batch => {
     List.filled_by(499, n => submit(duka, "{receipt}{batch}-{n}"))
   })
@@ -186,6 +214,7 @@ fn main() {
 
   revoke_among_contrived_approvals(register("SOKO"))
   revoke_under_contrived_approvals(register("ZURI"))
+  flood_with_each_key(register("MAMA"))
 
   // On Windows, :term is a kill.
   stopped = exec.stop(server, :term, 10s)
