@@ -1,9 +1,6 @@
 # Notes
 
 ## Open questions
-- **Should one call approve a covered promotion?** The ticket says that a reviewer's call approves a covered template, but rule 3 outranks it. So the first signature gets 200 and leaves the promotion `covered`, and a second reviewer's approves it. It's never in the queue, so that reviewer has to be told. If its cover is revoked in between, it lapses.
-- **Should a covered template that's too loose be approved?** Rule 4 says no, so it gets 409 `too_loose` and stays `covered`. A loose approval from an earlier release can cover such a template.
-- **Is one signature enough for a transactional template that a promotion covers?** We say yes, as the business declares the category. So once the promotion is revoked, those messages are reported as transactional. A reviewer who disagrees can't return the template, and should leave it unsigned.
 - **Should a return win over an approval that arrives during its search?** We say no. Like a revocation, a return is saved as its search ends, so that a repeat gets the same reply. That's within moments, or 5 seconds among contrived approvals. If another reviewer approves the template meanwhile, the return gets 409 `not_pending`, and its reviewer can revoke instead.
 
 ## What must always hold
@@ -42,6 +39,9 @@ The owner has settled these, as built:
 - One comparison that runs out of work doesn't set `search_cut_short`. So a contrived approval that's too hard to compare can be passed over with no sign, unless it has the same wording.
 - Only U+0020, LF and CR end a link. A no-break space doesn't.
 - A reviewer may approve a covered template, which is then an approval like any other. "Oldest" still goes by submission.
+- A covered promotion needs two reviewers. The first signature leaves it `covered` and out of the queue, so the second reviewer has to be told. If its cover is revoked in between, it lapses.
+- A covered template that's too loose gets 409 `too_loose`, and stays `covered`. A loose approval from an earlier release can cover one.
+- A transactional template under a promotion's cover takes one signature. Once the promotion is revoked, its messages are reported as transactional. A reviewer who disagrees can't return it, and should leave it unsigned.
 - A covered template shows `earlier_objections`, and a lapsed one doesn't. An objection blocks nothing.
 
 These are our own choices:
