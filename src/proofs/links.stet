@@ -38,10 +38,6 @@ proof fn link_search_is_exact(parts: [Part]) {
 
   if finds_link(parts, Word {}) {
     link_example_is_real(parts, Word {})
-    spec example = link_example(parts, Word {})
-    spec spot = Position { message: example.message, at: example.at }
-    prove is_end_of_mark(spot.message, example.end)
-    prove is_in_link(spot.message, spot.at)
   } else {
     prove every spot: Position {
       every end in 0..spot.message.size {
@@ -82,7 +78,6 @@ proof fn link_outlasts_part(part: Part, word: Word, rest: [Char], end: Int, at: 
   if part is :blank(blank) and blank.kind is not :text {
     values_keep_to_their_alphabet(blank.kind.start(), rest[..cut])
     if blank.kind is :amount { amount_ends_in_digit(blank.kind.start(), rest[..cut]) }
-    if blank.kind is :date | :time { punctuation_is_in_place(blank, rest[..cut]) }
   }
 }
 
@@ -105,19 +100,16 @@ spec fn link_example(parts: [Part], word: Word) -> LinkExample {
     return LinkExample { message: plain_message(parts), end: -1, at: -1 }
   }
 
-  with_part(parts[0], word, link_example(parts[1..], word.after(parts[0])))
-}
-
-// Puts a value before the example that gives it what it needs.
-spec fn with_part(part: Part, word: Word, rest: LinkExample) -> LinkExample {
-  value = link_value(part, word, rest)
+  rest = link_example(parts[1..], word.after(parts[0]))
+  value = link_value(parts[0], word, rest)
   LinkExample {
     message: value + rest.message,
     end: moved_end(word, value, rest.end),
-    at: moved(part, value, rest.at),
+    at: moved(parts[0], value, rest.at),
   }
 }
 
+// A value that gives the rest of the example what it needs of the word before it.
 spec fn link_value(part: Part, word: Word, rest: LinkExample) -> [Char] {
   :blank(Blank { kind: :text, max, .. }) = part else return plain_look(part)
   if rest.end < 0 {
@@ -149,16 +141,6 @@ proof fn link_value_is_real(part: Part, word: Word, rest: LinkExample) {
   }
 }
 
-proof fn link_takes_in_part(part: Part, word: Word, rest: LinkExample) {
-  require makes_link(word.after(part), rest.message, rest.end, rest.at), not word.is_link()
-  require not word.after(part).is_link() or (rest.end < 0 and rest.at < 0)
-
-  spec example = with_part(part, word, rest)
-  claim makes_link(word, example.message, example.end, example.at)
-
-  link_value_is_real(part, word, rest)
-}
-
 proof fn link_example_is_real(parts: [Part], word: Word) {
   require finds_link(parts, word)
 
@@ -176,6 +158,5 @@ proof fn link_example_is_real(parts: [Part], word: Word) {
   link_example_is_real(parts[1..], word.after(parts[0]))
   spec rest = link_example(parts[1..], word.after(parts[0]))
   link_value_is_real(parts[0], word, rest)
-  link_takes_in_part(parts[0], word, rest)
   joined_supplies(parts, link_value(parts[0], word, rest), rest.message, example.at)
 }

@@ -88,6 +88,12 @@ proof fn number_outlasts_part(
   }
 }
 
+proof fn punctuation_is_in_place(blank: Blank, value: [Char]) {
+  require blank.allows(value)
+  claim if blank.kind is :date { value[2] == '/' and value[5] == '/' }
+  claim if blank.kind is :time { value[2] == ':' }
+}
+
 // ## Every number that's found can be made
 
 spec data NumberExample { message: List<Char>, from: Int, to: Int, at: Int }
@@ -160,7 +166,6 @@ proof fn number_example_is_real(parts: [Part], row: Row) {
   most_digits_is_real(parts[0])
   if row.continued_into(parts[0]).is_phone_number() {
     plain_message_seems_to_fit(parts[1..])
-    joined_supplies(parts, value, plain_message(parts[1..]), example.at)
     return
   }
 

@@ -34,31 +34,13 @@ proof fn looks_are_plausible(part: Part, seen: [Char]) {
   } by {
     if part is :blank(blank) and blank.kind is not :text {
       values_keep_to_their_alphabet(blank.kind.start(), value.chars)
-      visible_is_seen(value.chars)
     }
   }
-}
-
-proof fn punctuation_is_in_place(blank: Blank, value: [Char]) {
-  require blank.allows(value)
-  claim if blank.kind is :date { value[2] == '/' and value[5] == '/' }
-  claim if blank.kind is :time { value[2] == ':' }
-  claim if blank.kind is :date { value[0] is '0'..='9' and value[1] is '0'..='9' }
-  claim if blank.kind is :time { value[4] is '0'..='9' }
-}
-
-proof fn visible_is_seen(value: [Char]) {
-  require every c in value { not unicode.is_default_ignorable(c) }
-  claim as_seen(value) == value
 }
 
 proof fn visible_looks_like_itself(part: Part, value: [Char]) {
   require part.allows(value), every c in value { not unicode.is_default_ignorable(c) }
   claim can_look_like(part, value)
-
-  visible_is_seen(value)
-  spec witness = Message { chars: value }
-  prove part.allows(witness.chars) and as_seen(witness.chars) == value
 }
 
 // ## Every template has a message that can be seen
