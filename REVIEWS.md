@@ -1,5 +1,8 @@
 # Reviews
 
+Each review says what was true at its commit. Gaps 1, 4 and 5 of the first have since been dealt with, and so
+have gap 1 of the second and the quota in its gap 2. A flood can still bury other senders in the queue.
+
 ## 2027-01-08, at e28e5de: no bug found
 
 Tried on the built server:
