@@ -6,40 +6,19 @@ import time
 import server/access_test { Customer }
 import server/request_search
 import server/scenarios {
-  Reply, TestClient, anonymous, as_user, checkpoint, count_writes_containing, kill, move_clock,
-  power_loss, set_disk_fault, start, wait,
+  Reply, anonymous, checkpoint, count_writes_containing, kill, move_clock, power_loss,
+  set_disk_fault, start, wait,
 }
 import server/two_worlds
+import ./scenes/helpers {
+  Shop, approval_of, approve, conflict_in, expect_verdicts, id_in, move_to_tight,
+  narrower_approvals, narrower_receipt, open_shop, otp, paid, paths_of, question, queue_size,
+  receipt, register, replace_key, revoke, sale, saving, send_back, staff, status_of,
+  still_covered_by, tight_otp, tight_pin, wide_otp, wide_pin, wider_code, with_key, with_server,
+  with_server_on, your_code,
+}
 
 with scenarios
-
-fn token_of(name: Str) -> Text { "{name}-0123456789abcdef" }
-
-fn with_server(scene: fn()) { with_server_on([], scene) }
-
-// `stored` is what's in the data folder at the start.
-fn with_server_on(stored: [(Str, [u8])], scene: fn()) {
-  names = stored.map(((name, _)) => "data/{name}")
-  files = List.filled_by(names.size, at => (names[at][..], stored[at].1))
-  reviewers = ["amina", "otieno", "wanjiru"].map(name => "{name}:{token_of(name)}").join(",")
-  tokens = [
-    "ADMIN_TOKENS=root:{token_of("root")}",
-    "REVIEWER_TOKENS={reviewers}",
-    "GATEWAY_TOKENS=smsc:{token_of("smsc")}",
-  ]
-
-  scenarios.run(main, settings: tokens, files: files, scene)
-}
-
-fn with_key(name: Str, key: Str) -> TestClient {
-  as_user(name).with_header("authorization", "Bearer {key}")
-}
-
-fn staff(name: Str) -> TestClient { with_key(name, token_of(name)) }
-
-fn register(sender: Str) -> Reply {
-  staff("root").post("/senders", json.object().put("sender", sender).finish())
-}
 
 // ## Senders
 
@@ -76,25 +55,6 @@ test "only an admin registers a sender" {
 }
 
 // ## Submitting
-
-data Shop { sender: Text, client: TestClient }
-
-fn open_shop(sender: Str) -> Shop {
-  Shop { sender, client: with_key(sender, register(sender).text_at("key")) }
-}
-
-fn Shop.templates(self) -> Text { "/senders/{@sender.percent_encode()}/templates" }
-
-fn Shop.submit(self, text: Str, category: Str = "transactional") -> Reply {
-  @client.post(@templates(), json.object().put("text", text).put("category", category).finish())
-}
-
-// Submits a template, and returns its path.
-fn Shop.add(self, text: Str, category: Str = "transactional") -> Text {
-  "{@templates()}/{@submit(text, category).text_at("id")}"
-}
-
-const receipt = `Dear {text:20}, we got KES {amount:9} on {date}. Ref {code:4-8}`
 
 test "a submitted template is measured, and waits for review" {
   with_server(() => {
@@ -190,14 +150,6 @@ test "a new key stops the old one, and keeps the templates" {
 }
 
 // ## Reviewing
-
-fn approve(reviewer: Str, path: Str) -> Reply { staff(reviewer).post("{path}/approve", "") }
-
-fn send_back(reviewer: Str, path: Str) -> Reply {
-  staff(reviewer).post("{path}/return", `{"reason":"Say how to opt out."}`)
-}
-
-const sale = `Save KES {amount:5} today. STOP *456*9*5#`
 
 test "the queue has what's waiting, from every sender, oldest first" {
   with_server(() => {
@@ -316,29 +268,6 @@ test "when one reviewer approves as another returns, only one succeeds" {
 
 // ## The gateway
 
-fn question(sender: Str, message: Str) -> Text {
-  json.object().put("sender", sender).put("message", message).finish()
-}
-
-// Returns the path of the approval that the gateway is told covers this message.
-fn approval_of(sender: Str, message: Str) -> Text? {
-  reply = staff("smsc").post("/check", question(sender, message))
-  if reply.body == `{"passes":false}` { return none }
-
-  expect reply.json_at("passes") == "true"
-  "/senders/{sender}/templates/{reply.text_at("approval.id")}"
-}
-
-fn Shop.add_approved(self, text: Str, category: Str = "transactional") -> Text {
-  path = @add(text, category)
-  if category == "promotion" { _ = approve("otieno", path) }
-  expect approve("amina", path).text_at("status") == "approved"
-  path
-}
-
-const paid = "Dear Wanjirũ, we got KES 1,500.00 on 08/01/2027. Ref QK71X"
-const saving = "Save KES 500 today. STOP *456*9*5#"
-
 test "a message passes only if it fits its own sender's approval" {
   with_server(() => {
     path = open_shop("DUKA").add_approved(receipt)
@@ -398,8 +327,6 @@ test "only the gateway checks messages, and they aren't kept" {
 
 // ## Skipping review
 
-const narrower_receipt = `Dear Mama {text:15}, we got KES {amount:5} on {date}. Ref QK{code:2-6}`
-
 test "a template skips review once its own sender has an approval that covers it" {
   with_server(() => {
     duka = open_shop("DUKA")
@@ -435,10 +362,6 @@ test "a promotion is only covered by an approval with two signatures" {
 }
 
 // ## Revoking
-
-fn revoke(reviewer: Str, path: Str) -> Reply {
-  staff(reviewer).post("{path}/revoke", `{"reason":"It was used for fraud."}`)
-}
 
 test "a revoked approval passes nothing, and nor does what it covered" {
   with_server(() => {
@@ -498,10 +421,6 @@ test "a decision has the clock's time to the millisecond, even once that's set b
 
 // ## Earlier objections
 
-fn id_in(path: Str) -> Text {
-  path.cut_last('/').1 else panic("a template's path ends in its id")
-}
-
 const big_sale = `Big sale! Get {amount:2}% off until {date}.`
 
 fn Shop.have_big_sale_returned(self) -> Reply {
@@ -549,8 +468,6 @@ test "an objection isn't shown on another sender's template, or on another wordi
   })
 }
 
-const your_code = `Your code is {code:6}.`
-
 test "the objections shown are to the five last submitted, whenever they were made" {
   with_server(() => {
     duka = open_shop("DUKA")
@@ -569,23 +486,6 @@ test "the objections shown are to the five last submitted, whenever they were ma
 }
 
 // ## What a revocation leaves
-
-fn still_covered_by(reply: Reply) -> Text? {
-  expect reply.status() == 200
-  if reply.contains("still_covered_by") { reply.text_at("still_covered_by") } else { none }
-}
-
-// They're all submitted first, so that none skips review.
-fn Shop.add_all_approved(self, texts: [Str]) -> List<Text> {
-  paths = texts.map(text => @add(text))
-  for path in paths {
-    expect approve("amina", path).text_at("status") == "approved"
-  }
-
-  paths
-}
-
-const wider_code = `Your code is {code:8}.`
 
 test "a revocation names its sender's oldest approval that still passes all of its messages" {
   with_server(() => {
@@ -737,17 +637,6 @@ test "templates from before the limits still open, can be decided on, and pass m
 }
 
 // ## Tight blanks
-
-// Expects DUKA's approvals to pass just the first of these lists, when put in place of the "_".
-fn expect_verdicts(message: Str, passed: [Str], stopped: [Str]) {
-  for value in passed {
-    expect approval_of("DUKA", message.replace("_", value)) is not none
-  }
-
-  for value in stopped {
-    expect approval_of("DUKA", message.replace("_", value)) is none
-  }
-}
 
 test "a name passes only as words of Latin letters" {
   with_server(() => {
@@ -992,29 +881,10 @@ test "a template from before the warnings has them, and is otherwise as it was" 
 
 // ## Approving a covered template
 
-const wide_otp = `Dear {text:25}, your code is {code:6}.`
-const tight_otp = `Dear {name:25}, your code is {digits:6}.`
-const otp = "Dear Wanjikũ, your code is 004217."
-const scam = "Dear win at bit.ly/x9, your code is BETNOW."
-
 // Returns the paths of a wide approval, and of a tight template that it covers.
 fn Shop.add_wide_and_tight(self, category: Str = "transactional") -> (Text, Text) {
   wide = @add_approved(wide_otp, category)
   (wide, @add_covered(tight_otp, wide, category))
-}
-
-fn Shop.add_covered(self, text: Str, cover: Str, category: Str = "transactional") -> Text {
-  reply = @submit(text, category)
-  expect reply.text_at("status") == "covered" and reply.text_at("covered_by") == id_in(cover)
-  "{@templates()}/{reply.text_at("id")}"
-}
-
-fn status_of(path: Str) -> Text { staff("amina").get(path).text_at("status") }
-fn queue_size() -> Int { staff("amina").get("/queue").int_at("templates.size") }
-
-fn conflict_in(reply: Reply) -> Text {
-  expect reply.status() == 409
-  reply.text_at("error")
 }
 
 test "a reviewer approves a covered template, and nothing else changes" {
@@ -1039,19 +909,6 @@ test "a reviewer approves a covered template, and nothing else changes" {
       expect conflict_in(approve(reviewer, tight)) == "not_pending"
     }
   })
-}
-
-// Moves DUKA from the wide template to the tight one, and expects no break in its service.
-fn move_to_tight(wide: Str, tight: Str) {
-  expect approve("amina", tight).text_at("status") == "approved"
-  expect approval_of("DUKA", scam) == wide
-  expect still_covered_by(revoke("amina", wide)) is none
-  for _ in 0..2 {
-    expect status_of(tight) == "approved"
-    expect approval_of("DUKA", otp) == tight and approval_of("DUKA", scam) is none
-    power_loss()
-    start([])
-  }
 }
 
 test "once approved, a covered template outlives its cover, and passes only its own messages" {
@@ -1201,15 +1058,6 @@ test "whatever fails, a covered template's acknowledged approval outlives its co
 // ʼ counted as a letter. That covers the same with two "{name:30}", and then with two "{name:20}".
 const data_before_covered_approvals = embed "data_before_covered_approvals/"
 
-// Returns the paths of the sender's templates, oldest first.
-fn paths_of(sender: Str) -> List<Text> {
-  list = "/senders/{sender}/templates"
-  page = staff("amina").get(list)
-  List
-    .filled_by(page.int_at("templates.size"), at => "{list}/{page.text_at("templates.{at}.id")}")
-    .reversed()
-}
-
 test "a template that an earlier build saved as covered can be approved" {
   with_server_on(data_before_covered_approvals, () => {
     paths = paths_of("DUKA")
@@ -1235,17 +1083,6 @@ test "of the templates that a loose approval covers, only a tight one can be app
 }
 
 // ## Refused wording that still passes
-
-const wide_pin = `Dear {text:25}, send your PIN to {phone}.`
-const tight_pin = `Dear {name:25}, send your PIN to {phone}.`
-
-fn narrower_approvals(reply: Reply) -> List<Text> {
-  expect reply.status() == 200
-  List.filled_by(
-    reply.int_at("narrower_approvals.size"),
-    at => reply.text_at("narrower_approvals.{at}"),
-  )
-}
 
 test "a revocation names the approvals that pass only messages of the revoked one" {
   with_server(() => {
@@ -1384,21 +1221,6 @@ test "a return whose search runs out of time is saved, and only its own reply sa
 }
 
 // ## The quota
-
-fn replace_key(sender: Str) -> Shop {
-  key = staff("root").post("/senders/{sender}/key", "").text_at("key")
-  Shop { sender, client: with_key(sender, key) }
-}
-
-fn Shop.flood(self, count: Int) {
-  for _ in 0..count { expect @submit("Hello").status() == 201 }
-}
-
-fn Shop.expect_no_room(self) {
-  reply = @submit("Hello")
-  expect reply.status() == 409
-  expect reply.body == `{"error":"conflict","message":"This sender has too many templates."}`
-}
 
 // Returns the JSON of each of DUKA's templates, oldest first.
 fn all_templates() -> List<Text> {
