@@ -11,11 +11,11 @@ import server/scenarios {
 }
 import server/two_worlds
 import ./scenes/helpers {
-  Shop, approval_of, approve, conflict_in, expect_verdicts, id_in, move_to_tight,
+  Shop, approval_of, approve, conflict_in, expect_verdicts, field_of, id_in, move_to_tight,
   narrower_approvals, narrower_receipt, open_shop, otp, paid, paths_of, question, queue_size,
   receipt, register, replace_key, revoke, sale, saving, send_back, staff, status_of,
-  still_covered_by, tight_otp, tight_pin, wide_otp, wide_pin, wider_code, with_key, with_server,
-  with_server_on, your_code,
+  still_covered_by, tight_otp, tight_pin, whole_list, wide_otp, wide_pin, wider_code, with_key,
+  with_server, with_server_on, your_code,
 }
 
 with scenarios
@@ -100,6 +100,16 @@ test "a sender's templates are listed in pages, newest first" {
     expect first.int_at("templates.size") == 2 and first.text_at("templates.0.text") == "Three"
     second = duka.client.get("{duka.templates()}?from={first.text_at("next")}")
     expect second.int_at("templates.size") == 1 and second.text_at("templates.0.text") == "One"
+  })
+}
+
+test "an empty cursor asks for the first page" {
+  with_server(() => {
+    duka = open_shop("DUKA")
+    _ = duka.submit("One")
+    for list in [duka.templates(), "/queue"] {
+      expect staff("amina").get("{list}?from=").text_at("templates.0.text") == "One"
+    }
   })
 }
 
@@ -189,18 +199,8 @@ test "the queue's pages have each pending template once, by the time shown on it
       submitted.push((reply.text_at("submitted_at"), reply.text_at("id")))
     }
 
-    var queued = List<(Text, Text)>(), cursor = ""
-    loop {
-      page = staff("amina").get("/queue?limit=5&from={cursor}")
-      for at in 0..page.int_at("templates.size") {
-        item = "templates.{at}"
-        queued.push((page.text_at("{item}.submitted_at"), page.text_at("{item}.id")))
-      }
-
-      if not page.contains(`"next"`) { break }
-      cursor = page.text_at("next")
-    }
-
+    queued = whole_list(staff("amina"), "/queue", page_size: 5)
+      .map(item => (field_of(item, "submitted_at"), field_of(item, "id")))
     expect queued == submitted.sorted()
   })
 }
@@ -1222,17 +1222,6 @@ test "a return whose search runs out of time is saved, and only its own reply sa
 
 // ## The quota
 
-// Returns the JSON of each of DUKA's templates, oldest first.
-fn all_templates() -> List<Text> {
-  var found = List<Text>(), cursor = ""
-  loop {
-    reply = staff("amina").get("/senders/DUKA/templates?limit=100&from={cursor}")
-    page = json.parse(reply.body)
-    for item in page.at("templates").items() { found.push(item.json()) }
-    cursor = page.at("next").opt_text() else return found.reversed()
-  }
-}
-
 test "a new key gives a sender room for 5,000 more templates, and nothing else does" {
   set_time_limit(5m)
   with_server(() => {
@@ -1244,7 +1233,7 @@ test "a new key gives a sender room for 5,000 more templates, and nothing else d
     expect stolen.client.post("/senders/DUKA/key", "").status() == 403
     stolen.expect_no_room()
 
-    before = all_templates()
+    before = whole_list(staff("amina"), stolen.templates(), page_size: 100)
     duka = replace_key("DUKA")
     expect duka.submit(`Your code is {digits:6}`).status() == 201
     kill()
@@ -1252,8 +1241,8 @@ test "a new key gives a sender room for 5,000 more templates, and nothing else d
     duka.flood(4999)
     duka.expect_no_room()
 
-    after = all_templates()
-    expect after.size == 10_000 and after[..5000] == before
+    after = whole_list(staff("amina"), duka.templates(), page_size: 100)
+    expect after.size == 10_000 and after[5000..] == before
   })
 }
 
@@ -1283,10 +1272,7 @@ fn Shop.look_around(self, foreign: Reply) {
     _ = @client.get("{path}/{foreign.text_at("id")}")
   }
 
-  var page = @client.get("{@templates()}?limit=3")
-  while page.contains(`"next"`) {
-    page = @client.get("{@templates()}?limit=3&from={page.text_at("next")}")
-  }
+  _ = whole_list(@client, @templates(), page_size: 3)
 }
 
 // These sort just before DUKA and just after it, so their rows are next to its own.

@@ -154,13 +154,29 @@ pub fn status_of(path: Str) -> Text { staff("amina").get(path).text_at("status")
 
 pub fn queue_size() -> Int { staff("amina").get("/queue").int_at("templates.size") }
 
+// Follows a list's pages to the last, and returns the JSON of each template on them. The first call
+// has no `from`, since even an empty one makes privacy's tests too long to finish.
+pub fn whole_list(client: TestClient, list: Str, page_size: Int) -> List<Text> {
+  var found = List<Text>(), from = ""
+  loop {
+    page = json.parse(client.get("{list}?limit={page_size}{from}").body)
+    for item in page.at("templates").items() { found.push(item.json()) }
+    next = page.at("next").opt_text() else return found
+    from = "&from={next}"
+  }
+}
+
+pub fn field_of(template_json: Str, name: Str) -> Text {
+  template = json.parse(template_json)
+  template.at(name).text()
+}
+
 // Returns the paths of the sender's templates, oldest first.
 pub fn paths_of(sender: Str) -> List<Text> {
   list = "/senders/{sender}/templates"
-  page = staff("amina").get(list)
-  List
-    .filled_by(page.int_at("templates.size"), at => "{list}/{page.text_at("templates.{at}.id")}")
+  whole_list(staff("amina"), list, page_size: 100)
     .reversed()
+    .map(item => "{list}/{field_of(item, "id")}")
 }
 
 pub fn conflict_in(reply: Reply) -> Text {
