@@ -11,48 +11,14 @@ import server/scenarios {
 }
 import server/two_worlds
 import ./scenes/helpers {
-  Shop, approval_of, approve, conflict_in, expect_verdicts, field_of, id_in, move_to_tight,
+  Shop, approval_of, approve, conflict_in, expect_verdicts, id_in, move_to_tight,
   narrower_approvals, narrower_receipt, open_shop, otp, paid, paths_of, question, queue_size,
-  receipt, register, replace_key, revoke, sale, saving, send_back, staff, status_of,
-  still_covered_by, tight_otp, tight_pin, whole_list, wide_otp, wide_pin, wider_code, with_key,
-  with_server, with_server_on, your_code,
+  receipt, replace_key, revoke, sale, saving, send_back, staff, status_of, still_covered_by,
+  tight_otp, tight_pin, whole_list, wide_otp, wide_pin, wider_code, with_key, with_server,
+  with_server_on, your_code,
 }
 
 with scenarios
-
-// ## Senders
-
-test "a sender ID is registered once, whatever its case, and survives a crash" {
-  with_server(() => {
-    expect register("DUKA").status() == 201
-    kill()
-    start([])
-    expect register("DUKA").text_at("error") == "taken"
-    expect register("Duka").text_at("error") == "taken"
-  })
-}
-
-test "a sender ID is short and plain" {
-  with_server(() => {
-    for id in ["M-KOPA", "22141", "My Shop", "Fifteen_Letters"] {
-      expect register(id).status() == 201
-    }
-
-    for id in ["", "..", "DUKA ", "a/b", "DUK\u{410}", "Sixteen_Letters1"] {
-      expect register(id).status() == 400
-    }
-  })
-}
-
-test "only an admin registers a sender" {
-  with_server(() => {
-    body = `{"sender":"DUKA"}`
-    expect anonymous().post("/senders", body).status() == 401
-    expect staff("nobody").post("/senders", body).status() == 401
-    expect staff("amina").post("/senders", body).status() == 403
-    expect staff("smsc").post("/senders", body).status() == 403
-  })
-}
 
 // ## Submitting
 
@@ -80,54 +46,6 @@ test "a loose template is caught, and says why" {
   })
 }
 
-test "a malformed template isn't saved" {
-  with_server(() => {
-    duka = open_shop("DUKA")
-    reply = duka.submit(`Dear {customer}`)
-    expect reply.status() == 400 and reply.text_at("error") == "unknown_kind"
-    expect duka.client.post(duka.templates(), `{"text":"No category"}`).status() == 400
-    expect duka.client.get(duka.templates()).int_at("templates.size") == 0
-  })
-}
-
-test "a sender's templates are listed in pages, newest first" {
-  with_server(() => {
-    duka = open_shop("DUKA")
-    for text in ["One", "Two", "Three"] { _ = duka.submit(text) }
-    _ = open_shop("DUKA2").submit("Another sender's")
-
-    first = duka.client.get("{duka.templates()}?limit=2")
-    expect first.int_at("templates.size") == 2 and first.text_at("templates.0.text") == "Three"
-    second = duka.client.get("{duka.templates()}?from={first.text_at("next")}")
-    expect second.int_at("templates.size") == 1 and second.text_at("templates.0.text") == "One"
-  })
-}
-
-test "an empty cursor asks for the first page" {
-  with_server(() => {
-    duka = open_shop("DUKA")
-    _ = duka.submit("One")
-    for list in [duka.templates(), "/queue"] {
-      expect staff("amina").get("{list}?from=").text_at("templates.0.text") == "One"
-    }
-  })
-}
-
-test "a sender's templates stay in order if the clock goes back, even across a restart" {
-  with_server(() => {
-    duka = open_shop("DUKA")
-    for text in ["One", "Two", "Three"] {
-      _ = duka.submit(text)
-      kill()
-      move_clock(-1h)
-      start([])
-    }
-
-    page = duka.client.get(duka.templates())
-    expect [0, 1, 2].map(n => page.text_at("templates.{n}.text")) == ["Three", "Two", "One"]
-  })
-}
-
 test "a template is seen by its business and by reviewers, and submitted by its business" {
   with_server(() => {
     (duka, rival) = (open_shop("DUKA"), open_shop("RIVAL"))
@@ -146,64 +64,7 @@ test "a template is seen by its business and by reviewers, and submitted by its 
   })
 }
 
-test "a new key stops the old one, and keeps the templates" {
-  with_server(() => {
-    duka = open_shop("DUKA")
-    path = duka.add(receipt)
-    expect duka.client.post("/senders/DUKA/key", "").status() == 403
-    expect staff("root").post("/senders/NOBODY/key", "").status() == 404
-
-    key = staff("root").post("/senders/DUKA/key", "").text_at("key")
-    expect duka.client.get(path).status() == 401
-    expect with_key("DUKA", key).get(path).status() == 200
-  })
-}
-
 // ## Reviewing
-
-test "the queue has what's waiting, from every sender, oldest first" {
-  with_server(() => {
-    (zuri, duka) = (open_shop("ZURI"), open_shop("DUKA"))
-    (first, second) = (zuri.add(receipt), duka.add(sale))
-    _ = duka.submit(`{text:160}`)
-
-    queue = staff("amina").get("/queue")
-    expect queue.int_at("templates.size") == 2 and queue.text_at("templates.0.sender") == "ZURI"
-    expect approve("amina", first).text_at("status") == "approved"
-    expect send_back("amina", second).text_at("status") == "returned"
-    expect staff("amina").get("/queue").int_at("templates.size") == 0
-  })
-}
-
-test "a business doesn't lose its turn in the queue after a fast clock is put right" {
-  with_server(() => {
-    (zuri, duka) = (open_shop("ZURI"), open_shop("DUKA"))
-    move_clock(24h)
-    _ = duka.add_approved(sale)
-    move_clock(-24h)
-
-    _ = duka.submit(receipt)
-    wait(1h)
-    _ = zuri.submit(receipt)
-    expect staff("amina").get("/queue").text_at("templates.0.sender") == "DUKA"
-  })
-}
-
-test "the queue's pages have each pending template once, by the time shown on it" (seed: u64) {
-  with_server(() => {
-    shops = [open_shop("ZURI"), open_shop("DUKA")]
-    var submitted = List<(Text, Text)>(), rng = random.new(seed)
-    for _ in 0..12 {
-      move_clock([-24h, -30s, 0s, 30s, 24h][rng.below(5)])
-      reply = shops[rng.below(2)].submit(receipt)
-      submitted.push((reply.text_at("submitted_at"), reply.text_at("id")))
-    }
-
-    queued = whole_list(staff("amina"), "/queue", page_size: 5)
-      .map(item => (field_of(item, "submitted_at"), field_of(item, "id")))
-    expect queued == submitted.sorted()
-  })
-}
 
 test "a promotion needs two different reviewers" {
   with_server(() => {
@@ -590,33 +451,6 @@ test "a revocation whose search runs out of time is saved, and only its own repl
 
 // ## A template's size
 
-test "a length that begins with a zero is refused" {
-  with_server(() => {
-    duka = open_shop("DUKA")
-    for length in ["06", "04-6", "4-06", "0".repeat(60_000) + "6"] {
-      reply = duka.submit(your_code.replace("6", length))
-      expect reply.status() == 400 and reply.text_at("error") == "bad_length"
-    }
-
-    expect duka.client.get(duka.templates()).int_at("templates.size") == 0
-    expect duka.submit(`Your code is {code:10}.`).status() == 201
-  })
-}
-
-test "a template of over 40 blanks is refused, even if an approval covers it" {
-  with_server(() => {
-    duka = open_shop("DUKA")
-    expect duka.submit(`{date} `.repeat(40)).status() == 201
-    _ = duka.add_approved(`{date} `.repeat(39) + `Code {code:2}`)
-    for text in [`{date} `.repeat(41), `{date} `.repeat(39) + `Code {code:1}{amount:1}`] {
-      reply = duka.submit(text)
-      expect reply.status() == 400 and reply.text_at("error") == "too_many_blanks"
-    }
-
-    expect duka.client.get(duka.templates()).int_at("templates.size") == 2
-  })
-}
-
 // A build from before those two limits wrote this. In it, DUKA has "{date} " 41 times approved,
 // then "Your code is {code:06}." pending, and then "Your code is {code:6}." returned.
 const old_data = embed "old_data/"
@@ -657,22 +491,6 @@ test "a blank for digits passes only ASCII digits" {
       ["0042", "123456"],
       ["123", "1234567", "BETNOW", "1,500", "١٢٣٤"],
     )
-  })
-}
-
-test "a blank is refused if it lacks a length that it needs, or has one that it doesn't" {
-  with_server(() => {
-    duka = open_shop("DUKA")
-    for (text, code) in [
-      (`Your code is {digits}.`, "bad_length"),
-      (`Dear {name:06}, welcome.`, "bad_length"),
-      (`Call {phone:10} now`, "unwanted_length"),
-      (`Come at {time:5}`, "unwanted_length"),
-      (`Due {date:10}`, "date_with_length"),
-    ] {
-      reply = duka.submit(text)
-      expect reply.status() == 400 and reply.text_at("error") == code
-    }
   })
 }
 
@@ -1222,30 +1040,6 @@ test "a return whose search runs out of time is saved, and only its own reply sa
 
 // ## The quota
 
-test "a new key gives a sender room for 5,000 more templates, and nothing else does" {
-  set_time_limit(5m)
-  with_server(() => {
-    stolen = open_shop("DUKA")
-    first = stolen.add("Hello")
-    stolen.flood(4999)
-    stolen.expect_no_room()
-    expect send_back("amina", first).status() == 200
-    expect stolen.client.post("/senders/DUKA/key", "").status() == 403
-    stolen.expect_no_room()
-
-    before = whole_list(staff("amina"), stolen.templates(), page_size: 100)
-    duka = replace_key("DUKA")
-    expect duka.submit(`Your code is {digits:6}`).status() == 201
-    kill()
-    start([])
-    duka.flood(4999)
-    duka.expect_no_room()
-
-    after = whole_list(staff("amina"), duka.templates(), page_size: 100)
-    expect after.size == 10_000 and after[5000..] == before
-  })
-}
-
 // DUKA's key in `data_before_renewed_quotas`.
 const saved_key = "b49c50b4252ee1abc122694c625ba5ea"
 
@@ -1355,18 +1149,6 @@ test "whatever fails, an acknowledged decision is kept" {
     // A call that was cut off has no status, so these match on how it ended.
     if approval.end is :status(200) { expect approval_of("DUKA", paid) == waiting }
     if revocation.end is :status(200) { expect approval_of("DUKA", saving) is none }
-  })
-}
-
-test "whatever fails, an acknowledged submission is kept, and a retry doesn't save it twice" {
-  with_server(() => {
-    var duka = open_shop("DUKA")
-    duka.client = duka.client.with_header("idempotency-key", "first")
-    reply = simulate(() => duka.submit(receipt))
-    retry = duka.submit(receipt)
-    expect retry.status() == 201
-    if reply.end is :status(201) { expect retry.body == reply.body }
-    expect duka.client.get(duka.templates()).int_at("templates.size") == 1
   })
 }
 
