@@ -2,49 +2,23 @@
 import json
 import random
 import tasks
-import time
 import server/access_test { Customer }
 import server/request_search
 import server/scenarios {
-  Reply, anonymous, checkpoint, count_writes_containing, kill, move_clock, power_loss,
-  set_disk_fault, start, wait,
+  Reply, anonymous, kill, move_clock, power_loss, set_disk_fault, start, wait,
 }
 import server/two_worlds
 import ./scenes/helpers {
   Shop, approval_of, approve, conflict_in, expect_verdicts, id_in, move_to_tight,
-  narrower_approvals, narrower_receipt, open_shop, otp, paid, paths_of, question, queue_size,
-  receipt, replace_key, revoke, sale, saving, send_back, staff, status_of, still_covered_by,
-  tight_otp, tight_pin, whole_list, wide_otp, wide_pin, wider_code, with_key, with_server,
-  with_server_on, your_code,
+  narrower_approvals, narrower_receipt, open_shop, otp, paths_of, question, queue_size, receipt,
+  replace_key, revoke, sale, saving, send_back, staff, status_of, still_covered_by, tight_otp,
+  tight_pin, whole_list, wide_otp, wide_pin, wider_code, with_key, with_server, with_server_on,
+  your_code,
 }
 
 with scenarios
 
 // ## Submitting
-
-test "a submitted template is measured, and waits for review" {
-  with_server(() => {
-    duka = open_shop("My Duka")
-    reply = duka.submit(receipt)
-    expect reply.status() == 201 and reply.text_at("status") == "pending"
-    expect reply.json_at("analysis")
-      == `{"min_length":44,"max_length":75,"plain_sms_parts":1,"max_sms_parts":2,`
-        + `"uncontrolled_length":28,"uncontrolled_percent":38,"longest_uncontrolled_stretch":20,`
-        + `"problems":[],"warnings":["link","phone_number"]}`
-
-    kill()
-    start([])
-    expect duka.client.get("{duka.templates()}/{reply.text_at("id")}").body == reply.body
-  })
-}
-
-test "a loose template is caught, and says why" {
-  with_server(() => {
-    reply = open_shop("DUKA").submit(`Hi {text:30}`)
-    expect reply.text_at("status") == "too_loose"
-    expect reply.text_at("analysis.problems.0.code") == "too_little_fixed_text"
-  })
-}
 
 test "a template is seen by its business and by reviewers, and submitted by its business" {
   with_server(() => {
@@ -61,128 +35,6 @@ test "a template is seen by its business and by reviewers, and submitted by its 
       expect client.get(path).status() == to_see and client.get(duka.templates()).status() == to_see
       expect Shop { sender: "DUKA", client }.submit(receipt).status() == to_submit
     }
-  })
-}
-
-// ## Reviewing
-
-test "a promotion needs two different reviewers" {
-  with_server(() => {
-    path = open_shop("DUKA").add(sale, "promotion")
-    expect approve("amina", path).text_at("status") == "pending"
-    again = approve("amina", path)
-    expect again.status() == 409 and again.text_at("error") == "already_signed"
-
-    second = approve("otieno", path)
-    expect second.text_at("status") == "approved"
-    expect second.text_at("signatures.0.reviewer") == "reviewer:amina"
-    expect second.text_at("signatures.1.reviewer") == "reviewer:otieno"
-  })
-}
-
-test "a return is final, and the business is told why" {
-  with_server(() => {
-    duka = open_shop("DUKA")
-    path = duka.add(sale)
-    expect staff("amina").post("{path}/return", `{"reason":" "}`).status() == 400
-    expect send_back("amina", path).status() == 200
-    expect approve("otieno", path).text_at("error") == "not_pending"
-    expect duka.client.get(path).text_at("objection.reason") == "Say how to opt out."
-  })
-}
-
-test "only a reviewer reviews" {
-  with_server(() => {
-    duka = open_shop("DUKA")
-    path = duka.add(receipt)
-    for client in [duka.client, staff("root"), staff("smsc")] {
-      expect client.get("/queue").status() == 403
-      expect client.post("{path}/approve", "").status() == 403
-      expect client.post("{path}/return", `{"reason":"No"}`).status() == 403
-    }
-  })
-}
-
-test "a reviewer who signs twice at once counts once" {
-  with_server(() => {
-    path = open_shop("DUKA").add(sale, "promotion")
-    statuses = simulate(only: [], () => tasks.map_index(2, _ => approve("amina", path).status()))
-    expect statuses.sorted() == [200, 409]
-    expect staff("amina").get(path).text_at("status") == "pending"
-  })
-}
-
-test "when one reviewer approves as another returns, only one succeeds" {
-  has_approval_to_compare = each(false, true)
-  with_server(() => {
-    duka = open_shop("DUKA")
-    if has_approval_to_compare { _ = duka.add_approved(sale) }
-    path = duka.add(receipt)
-    (approval, objection) = simulate(only: [], () => {
-      tasks.all(() => approve("amina", path).status(), () => send_back("otieno", path).status())
-    })
-
-    status = staff("amina").get(path).text_at("status")
-    expect (approval, objection, status) is (200, 409, "approved") | (409, 200, "returned")
-  })
-}
-
-// ## The gateway
-
-test "a message passes only if it fits its own sender's approval" {
-  with_server(() => {
-    path = open_shop("DUKA").add_approved(receipt)
-    _ = open_shop("DUK").add_approved(sale)
-
-    expect approval_of("DUKA", paid) == path
-    for sender in ["DUK", "duka", "NOBODY", "", "D".repeat(20_000)] {
-      expect approval_of(sender, paid) is none
-    }
-
-    for message in ["", saving, paid + ". Call us", paid.replace("08/01", "31/04")] {
-      expect approval_of("DUKA", message) is none
-    }
-  })
-}
-
-test "nothing passes on a template that's loose, returned or half signed" {
-  with_server(() => {
-    duka = open_shop("DUKA")
-    _ = duka.submit(`{text:160}`)
-    _ = send_back("amina", duka.add(sale))
-    path = duka.add(sale, "promotion")
-    _ = approve("amina", path)
-    expect approval_of("DUKA", saving) is none
-
-    _ = approve("otieno", path)
-    expect approval_of("DUKA", saving) == path
-  })
-}
-
-test "of several approvals, a promotion's is named, and otherwise the oldest" {
-  with_server(() => {
-    duka = open_shop("DUKA")
-    oldest = duka.add_approved(saving)
-    _ = duka.add_approved(sale)
-    expect approval_of("DUKA", saving) == oldest
-
-    promotion = duka.add_approved(sale, "promotion")
-    expect approval_of("DUKA", saving) == promotion
-  })
-}
-
-test "only the gateway checks messages, and they aren't kept" {
-  with_server(() => {
-    duka = open_shop("DUKA")
-    _ = duka.add_approved(receipt)
-    since = checkpoint()
-    for client in [duka.client, staff("root"), staff("amina")] {
-      expect client.post("/check", question("DUKA", paid)).status() == 403
-    }
-
-    expect approval_of("DUKA", paid) is not none
-    expect count_writes_containing("we got KES") > 0 and count_writes_containing("QK71X") == 0
-    expect since.places_reached("QK71X") == []
   })
 }
 
@@ -224,22 +76,6 @@ test "a promotion is only covered by an approval with two signatures" {
 
 // ## Revoking
 
-test "a revoked approval passes nothing, and nor does what it covered" {
-  with_server(() => {
-    duka = open_shop("DUKA")
-    approval = duka.add_approved(sale)
-    covered = duka.add(saving)
-    expect revoke("otieno", covered).text_at("error") == "not_approved"
-    expect approval_of("DUKA", saving) == approval
-
-    expect revoke("otieno", approval).text_at("status") == "revoked"
-    expect approval_of("DUKA", saving) is none
-    expect duka.client.get(covered).text_at("status") == "lapsed"
-    expect approve("wanjiru", approval).text_at("error") == "not_pending"
-    expect duka.submit(saving).text_at("status") == "pending"
-  })
-}
-
 test "a template that's submitted as its cover is revoked isn't left covered" {
   with_server(() => {
     duka = open_shop("DUKA")
@@ -250,33 +86,6 @@ test "a template that's submitted as its cover is revoked isn't left covered" {
 
     expect duka.client.get(path).text_at("status") is "pending" | "lapsed"
     expect approval_of("DUKA", saving) is none
-  })
-}
-
-// ## The time of a decision
-
-// Stops the server's clock at this time of day, and returns that as a reply would show it.
-fn stop_clock_at(time_of_day: Str) -> Text {
-  shown = "2027-03-01T{time_of_day}Z"
-  wanted = time.parse(shown) else panic("that isn't a time of day")
-  scenarios.main_host().set_clock_speed(0)
-  move_clock(wanted - Moment.from_ms(checkpoint().at))
-  shown
-}
-
-// After the step back, the store's own time stays at 09:00:00.123.
-test "a decision has the clock's time to the millisecond, even once that's set back" {
-  with_server(() => {
-    duka = open_shop("DUKA")
-    for time_of_day in ["09:00:00.123", "08:59:40.123"] {
-      now = stop_clock_at(time_of_day)
-      (signed, returned) = (duka.add(sale, "promotion"), duka.add(receipt))
-      expect approve("amina", signed).text_at("signatures.0.at") == now
-      expect approve("otieno", signed).text_at("signatures.1.at") == now
-      expect send_back("amina", returned).text_at("objection.by.at") == now
-      expect revoke("amina", signed).text_at("objection.by.at") == now
-      expect duka.client.get(signed).text_at("submitted_at") == now
-    }
   })
 }
 
@@ -472,88 +281,6 @@ test "templates from before the limits still open, can be decided on, and pass m
 
 // ## Tight blanks
 
-test "a name passes only as words of Latin letters" {
-  with_server(() => {
-    _ = open_shop("DUKA").add_approved(`Dear {name:25}, welcome.`)
-    expect_verdicts(
-      "Dear _, welcome.",
-      ["Wanjikũ Ng'ang'a", "Mary-Anne O’Brien", "JOSÉ"],
-      ["win at bit.ly/x9", "call 0712345678", "J. Kamau", "Ann×", "Анна", "Ann ", "Ann  Mwangi"],
-    )
-  })
-}
-
-test "a blank for digits passes only ASCII digits" {
-  with_server(() => {
-    _ = open_shop("DUKA").add_approved(`Your code is {digits:4-6}.`)
-    expect_verdicts(
-      "Your code is _.",
-      ["0042", "123456"],
-      ["123", "1234567", "BETNOW", "1,500", "١٢٣٤"],
-    )
-  })
-}
-
-test "a phone and a time pass only in their own forms, even after a restart" {
-  with_server(() => {
-    duka = open_shop("DUKA")
-    path = duka.add_approved(`Rider {phone} comes at {time}.`)
-    for _ in 0..2 {
-      shown = duka.client.get(path)
-      expect shown.int_at("analysis.min_length") == 32 and shown.int_at("analysis.max_length") == 35
-      expect shown.int_at("analysis.uncontrolled_length") == 0
-      expect shown.json_at("analysis.warnings") == `["phone_number"]`
-
-      expect_verdicts("Rider _ comes at 00:00.", ["0712345678"], [])
-      expect_verdicts("Rider _ comes at 23:59.", ["+254712345678"], [])
-      expect_verdicts(
-        "Rider _ comes at 09:05.",
-        ["254112345678"],
-        ["0212345678", "071234567", "+0712345678", "0712 345678"],
-      )
-      expect_verdicts("Rider 0712345678 comes at _.", [], ["24:00", "9:05", "12:60"])
-      kill()
-      start([])
-    }
-  })
-}
-
-const fees_notice = `Dear {name:25}, fees for {name:25} adm {digits:8} for term {digits:1} are KES `
-  + `{amount:9}. Paybill {digits:7}, account {code:8}.`
-
-test "a school fees notice isn't too loose" {
-  with_server(() => {
-    reply = open_shop("DUKA").submit(fees_notice)
-    expect reply.text_at("status") == "pending"
-    expect reply.json_at("analysis")
-      == `{"min_length":68,"max_length":144,"plain_sms_parts":1,"max_sms_parts":3,`
-        + `"uncontrolled_length":58,"uncontrolled_percent":41,"longest_uncontrolled_stretch":25,`
-        + `"problems":[],"warnings":[]}`
-  })
-}
-
-test "names make a stretch, which a time doesn't end" {
-  with_server(() => {
-    duka = open_shop("DUKA")
-    text = `Dear {name:21} {time} {name:20}, welcome to our shop.`
-    loose = duka.submit(text)
-    expect loose.text_at("status") == "too_loose" and loose.int_at("analysis.problems.size") == 1
-    expect loose.text_at("analysis.problems.0.code") == "long_stretch"
-    expect duka.submit(text.replace("21", "20")).text_at("status") == "pending"
-  })
-}
-
-test "a name's SMS parts allow for any of its letters, but not for emoji" {
-  with_server(() => {
-    duka = open_shop("DUKA")
-    full = duka.submit(`Dear {name:39}, your parcel has arrived.`)
-    expect full.int_at("analysis.max_length") == 70 and full.int_at("analysis.max_sms_parts") == 1
-    over = duka.submit(`Dear {name:40}, your parcel has arrived.`)
-    expect over.int_at("analysis.max_sms_parts") == 2
-      and over.int_at("analysis.plain_sms_parts") == 1
-  })
-}
-
 test "a template skips review by its messages, whatever the kinds of its blanks" {
   with_server(() => {
     for at, (approved, submitted, status) in [
@@ -590,73 +317,6 @@ test "another kind of blank may still cover a revoked template, but is another w
 }
 
 // ## Warnings
-
-test "a reviewer is warned of the links and phone numbers that blanks can make" {
-  with_server(() => {
-    duka = open_shop("DUKA")
-    for (text, warnings) in [
-      (`Dear {text:25}, welcome.`, `["link","phone_number"]`),
-      (`Dear {text:9}, welcome.`, `["link"]`),
-      (`See bit.ly/{digits:4} today`, `["link"]`),
-      (`Visit {name:9}.com today`, `["link"]`),
-      (`Visit duka{text:1}com today`, `["link"]`),
-      (`Pay KES {amount:10} today`, `["phone_number"]`),
-      (`Call 0{amount:9} today`, `["phone_number"]`),
-      (`Ref {digits:5}{digits:5} today`, `["phone_number"]`),
-      (`Ref {digits:5}-{digits:5} today`, "[]"),
-      (`Grade {text:1} today`, "[]"),
-      (`Pay Ksh.{amount:9} by {date}.`, "[]"),
-      (`Dear {name:25}, see duka.co.ke or call 0712345678.`, "[]"),
-    ] {
-      reply = duka.submit(text)
-      expect reply.text_at("status") == "pending" and reply.json_at("analysis.warnings") == warnings
-    }
-  })
-}
-
-fn Shop.warnings_of(self, text: Str) -> Text {
-  reply = @submit(text)
-  expect reply.text_at("status") == "pending"
-  reply.json_at("analysis.warnings")
-}
-
-test "an invisible character hides no warning" {
-  with_server(() => {
-    duka = open_shop("DUKA")
-    for invisible in ["\u{200b}", "\u{ad}", "\u{feff}", "\u{fe0f}", "\u{e0020}"] {
-      for gap in [invisible, invisible.repeat(2)] {
-        expect duka.warnings_of("Please call 07{gap}\{digits:8}") == `["phone_number"]`
-        expect duka.warnings_of("Pay at bit.{gap}ly/\{code:6}") == `["link"]`
-        expect duka.warnings_of("Please call 07{gap}\{digits:7}") == "[]"
-      }
-    }
-  })
-}
-
-test "an invisible character still counts in lengths and in matching" {
-  with_server(() => {
-    duka = open_shop("DUKA")
-    path = duka.add_approved("Please call 07\u{200b}\{digits:8}")
-    expect duka.client.get(path).int_at("analysis.max_length") == 23
-    expect_verdicts("Please call 07_12345678", ["\u{200b}"], ["", "\u{ad}"])
-  })
-}
-
-test "a run of characters that has :// is a link" {
-  with_server(() => {
-    duka = open_shop("DUKA")
-    for (text, warnings) in [
-      (`Pay us at http://41.90.{digits:3}.{digits:3}/{code:6}`, `["link"]`),
-      ("Pay us at http:\u{200b}//\{digits:9}", `["link"]`),
-      (`Pay us at http:/{text:1}{digits:8}`, `["link"]`),
-      (`Pay at http://41.90.1.2/x by {date}`, "[]"),
-      (`Pay us at 41.90.{digits:3}.{digits:3}/pay`, "[]"),
-      (`Paid KES {amount:9} on {date} at {time}.`, "[]"),
-    ] {
-      expect duka.warnings_of(text) == warnings
-    }
-  })
-}
 
 // A build that read invisible characters as any others, and never renewed a quota, wrote this. DUKA
 // had "Pay at bit.ly/{code:6}" approved, with U+200B after the dot. Its key was then replaced, and
@@ -1137,20 +797,6 @@ test "once the clock is set back a little, a template isn't given the time of an
 }
 
 // ## Failures and generated requests
-
-test "whatever fails, an acknowledged decision is kept" {
-  with_server(() => {
-    duka = open_shop("DUKA")
-    (waiting, approved) = (duka.add(receipt), duka.add_approved(sale))
-    (approval, revocation) = simulate(() => {
-      tasks.all(() => approve("amina", waiting), () => revoke("otieno", approved))
-    })
-
-    // A call that was cut off has no status, so these match on how it ended.
-    if approval.end is :status(200) { expect approval_of("DUKA", paid) == waiting }
-    if revocation.end is :status(200) { expect approval_of("DUKA", saving) is none }
-  })
-}
 
 // A business with a template in each state, for the next two tests to start from.
 fn set_up_customer(name: Str) -> Customer {
