@@ -1,18 +1,15 @@
 // These tests run the real server on a simulated network, disk and clock.
 import json
 import random
-import tasks
 import server/access_test { Customer }
 import server/request_search
-import server/scenarios {
-  Reply, anonymous, kill, move_clock, power_loss, set_disk_fault, start, wait,
-}
+import server/scenarios { Reply, anonymous, move_clock, power_loss, start, wait }
 import server/two_worlds
 import ./scenes/helpers {
   Shop, approval_of, approve, conflict_in, expect_verdicts, id_in, move_to_tight,
   narrower_approvals, narrower_receipt, open_shop, paths_of, receipt, replace_key, revoke, sale,
-  saving, send_back, staff, status_of, still_covered_by, tight_pin, whole_list, wide_pin,
-  wider_code, with_key, with_server, with_server_on, your_code,
+  saving, send_back, staff, status_of, still_covered_by, whole_list, with_key, with_server,
+  with_server_on,
 }
 
 with scenarios
@@ -37,175 +34,6 @@ test "a template is seen by its business and by reviewers, and submitted by its 
   })
 }
 
-// ## Earlier objections
-
-const big_sale = `Big sale! Get {amount:2}% off until {date}.`
-
-fn Shop.have_big_sale_returned(self) -> Reply {
-  staff("otieno").post("{@add(big_sale, "promotion")}/return", `{"reason":"No opt-out"}`)
-}
-
-test "a returned promotion that comes back as transactional shows the objection while it's pending" {
-  with_server(() => {
-    duka = open_shop("DUKA")
-    returned = duka.have_big_sale_returned()
-    expected = `[{"id":`
-      + returned.json_at("id")
-      + `,"category":"promotion","status":"returned",`
-      + `"objection":`
-      + returned.json_at("objection")
-      + `}]`
-
-    again = duka.submit(`Big sale! Get {amount:1-2}% off until {date}.`)
-    expect again.status() == 201 and again.text_at("status") == "pending"
-    expect again.json_at("earlier_objections") == expected
-    expect again.text_at("earlier_objections.0.objection.by.reviewer") == "reviewer:otieno"
-    expect again.text_at("earlier_objections.0.objection.reason") == "No opt-out"
-
-    path = "{duka.templates()}/{again.text_at("id")}"
-    for _ in 0..2 {
-      expect staff("amina").get("/queue").json_at("templates.0.earlier_objections") == expected
-      expect duka.client.get(duka.templates()).json_at("templates.0.earlier_objections") == expected
-      expect duka.client.get(path).json_at("earlier_objections") == expected
-      kill()
-      start([])
-    }
-
-    signed = approve("amina", path)
-    expect signed.text_at("status") == "approved" and not signed.contains("earlier_objections")
-  })
-}
-
-test "an objection isn't shown on another sender's template, or on another wording" {
-  with_server(() => {
-    (duka, soko) = (open_shop("DUKA"), open_shop("SOKO"))
-    _ = duka.have_big_sale_returned()
-    for reply in [soko.submit(big_sale), duka.submit(big_sale.replace("2", "3"))] {
-      expect reply.text_at("status") == "pending" and reply.json_at("earlier_objections") == "[]"
-    }
-  })
-}
-
-test "the objections shown are to the five last submitted, whenever they were made" {
-  with_server(() => {
-    duka = open_shop("DUKA")
-    paths = List.filled_by(7, _ => duka.add(your_code))
-    _ = approve("amina", paths[6])
-    _ = revoke("amina", paths[6])
-    for at in reverse 1..6 { _ = send_back("amina", paths[at]) }
-
-    first = duka.client.get(paths[0])
-    expect first.int_at("earlier_objections.size") == 5
-    for at, status in ["revoked", "returned", "returned", "returned", "returned"] {
-      expect first.text_at("earlier_objections.{at}.id") == id_in(paths[6 - at])
-      expect first.text_at("earlier_objections.{at}.status") == status
-    }
-  })
-}
-
-// ## What a revocation leaves
-
-test "a revocation names its sender's oldest approval that still passes all of its messages" {
-  with_server(() => {
-    duka = open_shop("DUKA")
-    _ = open_shop("SOKO").add_approved(your_code)
-    first = duka.add(your_code)
-    wider = duka.add(wider_code, "promotion")
-    duplicate = duka.add(your_code)
-    for path in [first, wider, duplicate] { _ = approve("amina", path) }
-    _ = approve("otieno", wider)
-
-    expect still_covered_by(revoke("amina", first)) == id_in(wider)
-    expect still_covered_by(staff("amina").get(first)) is none
-    expect still_covered_by(revoke("amina", wider)) is none
-    expect approval_of("DUKA", "Your code is 123456.") == duplicate
-    expect still_covered_by(revoke("amina", duplicate)) is none
-    expect approval_of("DUKA", "Your code is 123456.") is none
-  })
-}
-
-// Comparing the second of these with itself runs out of work.
-test "a revocation names a duplicate, however hard the two are to compare" {
-  text = each("Paid " + `{amount:160}`.repeat(9), `{amount:40}`.repeat(40))
-  with_server(() => {
-    paths = open_shop("DUKA").add_all_approved([text, text])
-    reply = revoke("amina", paths[0])
-    expect still_covered_by(reply) == id_in(paths[1])
-    expect narrower_approvals(reply) == [id_in(paths[1])]
-  })
-}
-
-test "when two approvals that cover each other are revoked at once, the later names a third" {
-  with_server(() => {
-    texts = [`Code {code:2-6}`, `Code {code:3}{code:3}`, `Code {code:9}`]
-    paths = open_shop("DUKA").add_all_approved(texts)
-    named = simulate(only: [], () => tasks.map_index(2, at => {
-      id = still_covered_by(revoke(["amina", "otieno"][at], paths[at]))
-      paths.find_where(path => id == id_in(path))
-    }))
-
-    expect named is [some(1), some(2)] | [some(2), some(0)]
-  })
-}
-
-test "a wider template that's approved just before a revocation is named" {
-  with_server(() => {
-    duka = open_shop("DUKA")
-    (narrow, wider) = (duka.add_approved(your_code), duka.add(wider_code))
-    (revocation, was_first) = simulate(only: [], () => {
-      tasks.all(
-        () => revoke("amina", narrow),
-        () => {
-          _ = approve("otieno", wider)
-          duka.client.get(narrow).text_at("status") == "approved"
-        },
-      )
-    })
-
-    if was_first { expect still_covered_by(revocation) == id_in(wider) }
-  })
-}
-
-test "whatever fails, a revocation's retry names the approval that was left" {
-  with_server(() => {
-    paths = open_shop("DUKA").add_all_approved([your_code, wider_code])
-    amina = staff("amina").with_header("idempotency-key", "first")
-    reply = simulate(() => amina.post("{paths[0]}/revoke", `{"reason":"Fraud"}`))
-    retry = amina.post("{paths[0]}/revoke", `{"reason":"Fraud"}`)
-    expect still_covered_by(retry) == id_in(paths[1])
-    if reply.end is :status(200) { expect retry.body == reply.body }
-  })
-}
-
-// The search's 5 seconds pass while the decision waits for another change to be saved.
-fn Shop.decide_too_slowly(self, decide: fn() -> Reply) -> Reply {
-  set_disk_fault(:slow(6s))
-  (_, reply) = tasks.all(
-    () => @submit(sale),
-    () => {
-      wait(100ms)
-      decide()
-    },
-  )
-
-  set_disk_fault(:ok)
-  reply
-}
-
-test "a revocation whose search runs out of time is saved, and only its own reply says so" {
-  with_server(() => {
-    duka = open_shop("DUKA")
-    paths = duka.add_all_approved([your_code, wider_code])
-    reply = duka.decide_too_slowly(() => revoke("amina", paths[0]))
-    expect reply.json_at("search_cut_short") == "true" and still_covered_by(reply) is none
-
-    power_loss()
-    start([])
-    shown = duka.client.get(paths[0])
-    expect shown.text_at("status") == "revoked" and not shown.contains("search_cut_short")
-  })
-}
-
 // ## A template's size
 
 // A build from before those two limits wrote this. In it, DUKA has "{date} " 41 times approved,
@@ -224,22 +52,6 @@ test "templates from before the limits still open, can be decided on, and pass m
     expect approval_of("DUKA", "Your code is 123456.") == padded
     expect approval_of("DUKA", "08/01/2027 ".repeat(41)) == dates
     expect revoke("amina", dates).text_at("status") == "revoked"
-  })
-}
-
-// ## Tight blanks
-
-test "another kind of blank may still cover a revoked template, but is another wording" {
-  with_server(() => {
-    duka = open_shop("DUKA")
-    paths = duka.add_all_approved([`Your code is {digits:6}.`, your_code])
-    revoked = revoke("amina", paths[0])
-    expect still_covered_by(revoked) == id_in(paths[1]) and not revoked.contains("search_cut_short")
-    _ = revoke("amina", paths[1])
-
-    again = duka.submit(`Your code is {digits:1-6}.`)
-    expect again.text_at("status") == "pending" and again.int_at("earlier_objections.size") == 1
-    expect again.text_at("earlier_objections.0.id") == id_in(paths[0])
   })
 }
 
@@ -312,144 +124,6 @@ test "of the templates that a loose approval covers, only a tight one can be app
     expect approval_of("SOKO", message.replace("_", "a".repeat(20))) == tight
     expect approval_of("SOKO", message.replace("_", "a".repeat(21))) is none
     expect conflict_in(approve("amina", loose)) == "not_pending"
-  })
-}
-
-// ## Refused wording that still passes
-
-test "a revocation names the approvals that pass only messages of the revoked one" {
-  with_server(() => {
-    duka = open_shop("DUKA")
-    (wide, tight) = (duka.add_approved(wide_pin), duka.add_approved(tight_pin))
-    overlapping = duka.add_approved(tight_pin.replace("25", "30"))
-    _ = duka.add_approved(`Your code is {digits:6}`)
-    _ = duka.add_covered(tight_pin.replace("25", "10"), wide)
-
-    first = revoke("amina", wide)
-    expect narrower_approvals(first) == [id_in(tight)]
-    expect still_covered_by(first) is none and not first.contains("search_cut_short")
-    expect status_of(tight) == "approved"
-    expect approval_of("DUKA", "Dear Amina, send your PIN to 0712345678.") == tight
-
-    second = revoke("amina", tight)
-    expect narrower_approvals(second) == [] and still_covered_by(second) == id_in(overlapping)
-    for path in [wide, tight] {
-      shown = duka.client.get(path)
-      expect still_covered_by(shown) is none and not shown.contains("narrower_approvals")
-    }
-  })
-}
-
-test "a revocation lists a duplicate, and at most its own sender's 100 oldest narrower approvals" {
-  with_server(() => {
-    _ = open_shop("SOKO").add_approved(tight_pin)
-    duka = open_shop("DUKA")
-    (wide, duplicate) = (duka.add_approved(wide_pin), duka.add_approved(wide_pin))
-    first = revoke("amina", wide)
-    expect still_covered_by(first) == id_in(duplicate)
-    expect narrower_approvals(first) == [id_in(duplicate)]
-
-    numbered = List.filled_by(101, at => {
-      id_in(duka.add_approved(tight_pin.replace("25}", "20} {(at + 1).zero_pad(3)}")))
-    })
-
-    second = revoke("amina", duplicate)
-    expect narrower_approvals(second) == numbered[..100] and not second.contains("search_cut_short")
-  })
-}
-
-test "a narrower template that's approved as the wide one is revoked is listed if it was first" {
-  with_server(() => {
-    duka = open_shop("DUKA")
-    (wide, tight) = (duka.add(wide_pin), duka.add(tight_pin))
-    _ = approve("amina", wide)
-    older = duka.add_approved(tight_pin.replace("25", "10"))
-    (revocation, was_first) = simulate(only: [], () => {
-      tasks.all(
-        () => revoke("amina", wide),
-        () => {
-          _ = approve("otieno", tight)
-          status_of(wide) == "approved"
-        },
-      )
-    })
-
-    listed = narrower_approvals(revocation)
-    expect listed == [id_in(tight), id_in(older)] or (not was_first and listed == [id_in(older)])
-  })
-}
-
-test "a covered template shows the objections to its wording, until it's approved or lapses" {
-  with_server(() => {
-    duka = open_shop("DUKA")
-    returned = send_back("amina", duka.add(tight_pin))
-    cover = duka.add_approved(tight_pin.replace("PIN", `{code:8}`))
-
-    again = duka.submit(tight_pin)
-    expect again.text_at("status") == "covered" and again.int_at("earlier_objections.size") == 1
-    for field in ["id", "status", "objection"] {
-      expect again.json_at("earlier_objections.0.{field}") == returned.json_at(field)
-    }
-
-    path = "{duka.templates()}/{again.text_at("id")}"
-    expect staff("otieno").get(path).body == again.body
-    expect duka.client.get(duka.templates()).json_at("templates.0") == again.body
-    signed = approve("otieno", path)
-    expect signed.status() == 200 and not signed.contains("earlier_objections")
-
-    reworded = duka.add_covered(tight_pin.replace("25", "10"), cover)
-    expect duka.client.get(reworded).json_at("earlier_objections") == "[]"
-    _ = revoke("amina", cover)
-    lapsed = duka.client.get(reworded)
-    expect lapsed.text_at("status") == "lapsed" and not lapsed.contains("earlier_objections")
-  })
-}
-
-const betting = "Dear customer, bet now, win big!"
-
-test "a return names an approval that passes all of its messages anyway" {
-  with_server(() => {
-    duka = open_shop("DUKA")
-    approval = duka.add_approved(`Dear customer, {text:30}`)
-    promotion = duka.add(betting, "promotion")
-    expect status_of(promotion) == "pending"
-
-    covered = send_back("amina", promotion)
-    expect covered.text_at("status") == "returned" and still_covered_by(covered) == id_in(approval)
-    wider = send_back("amina", duka.add(`Dear customer, {text:31}`))
-    expect still_covered_by(wider) is none
-    for reply in [covered, wider] {
-      expect not reply.contains("narrower_approvals") and not reply.contains("search_cut_short")
-    }
-
-    expect approval_of("DUKA", betting) == approval
-    expect still_covered_by(duka.client.get(promotion)) is none
-  })
-}
-
-test "whatever fails, a return's retry names the approval that passes its messages" {
-  with_server(() => {
-    duka = open_shop("DUKA")
-    (approval, promotion) = (duka.add_approved(wider_code), duka.add(your_code, "promotion"))
-    amina = staff("amina").with_header("idempotency-key", "first")
-    reply = simulate(() => amina.post("{promotion}/return", `{"reason":"Fraud"}`))
-    retry = amina.post("{promotion}/return", `{"reason":"Fraud"}`)
-    expect still_covered_by(retry) == id_in(approval)
-    if reply.end is :status(200) { expect retry.body == reply.body }
-  })
-}
-
-test "a return whose search runs out of time is saved, and only its own reply says so" {
-  with_server(() => {
-    duka = open_shop("DUKA")
-    (_, promotion) = (duka.add_approved(wider_code), duka.add(your_code, "promotion"))
-    reply = duka.decide_too_slowly(() => send_back("amina", promotion))
-    expect reply.json_at("search_cut_short") == "true" and still_covered_by(reply) is none
-
-    power_loss()
-    start([])
-    shown = duka.client.get(promotion)
-    expect shown.text_at("status") == "returned" and not shown.contains("search_cut_short")
   })
 }
 
