@@ -1,15 +1,14 @@
-// These tests run the real server on a simulated network, disk and clock.
+// A model of the whole service, as a plain list of templates. Generated steps are taken in both,
+// and the answers compared. Keep it apart from the code that it checks.
 import json
 import random
 import server/scenarios { Reply, power_loss, start }
-import ./scenes/helpers {
+import ./helpers {
   Shop, approval_of, approve, id_in, narrower_approvals, open_shop, revoke, send_back, staff,
   still_covered_by, with_server,
 }
 
 with scenarios
-
-// ## A model of the whole service
 
 // Each of these covers those before it, and has a message that they don't. The last is too loose.
 const codes: List<Text> = ["Code A", `Code {code:2}`, `Code {text:9}`, `Code {text:13}`]
