@@ -10,6 +10,15 @@ with scenarios
 
 const betting = "Dear customer, bet now, win big!"
 
+// Returns the paths of a template that can be returned or revoked, as `verb` says, and of an
+// approval that passes all of its messages.
+fn Shop.add_with_wider_approval(self, verb: Str) -> (Text, Text) {
+  if verb == "revoke" { return (@add_approved(your_code), @add_approved(wider_code)) }
+
+  wider = @add_approved(wider_code)
+  (@add(your_code, "promotion"), wider)  // A promotion stays pending under that approval.
+}
+
 // The search's 5 seconds pass while the decision waits for another change to be saved.
 fn Shop.decide_too_slowly(self, decide: fn() -> Reply) -> Reply {
   set_disk_fault(:slow(6s))
@@ -188,53 +197,29 @@ test "a narrower template that's approved as the wide one is revoked is listed i
 
 // ## Retries and slow searches
 
-test "whatever fails, a revocation's retry names the approval that was left" {
+test "whatever fails, a return's or a revocation's retry names the approval that was left" {
+  verb = each("return", "revoke")
   with_server(() => {
-    paths = open_shop("DUKA").add_all_approved([your_code, wider_code])
+    (refused, wider) = open_shop("DUKA").add_with_wider_approval(verb)
     amina = staff("amina").with_header("idempotency-key", "first")
-    reply = simulate(() => amina.post("{paths[0]}/revoke", `{"reason":"Fraud"}`))
-    retry = amina.post("{paths[0]}/revoke", `{"reason":"Fraud"}`)
-    expect still_covered_by(retry) == id_in(paths[1])
+    reply = simulate(() => amina.post("{refused}/{verb}", `{"reason":"Fraud"}`))
+    retry = amina.post("{refused}/{verb}", `{"reason":"Fraud"}`)
+    expect still_covered_by(retry) == id_in(wider)
     if reply.end is :status(200) { expect retry.body == reply.body }
   })
 }
 
-test "whatever fails, a return's retry names the approval that passes its messages" {
+test "a decision whose search runs out of time is saved, and only its own reply says so" {
+  (verb, status) = each(("return", "returned"), ("revoke", "revoked"))
   with_server(() => {
     duka = open_shop("DUKA")
-    (approval, promotion) = (duka.add_approved(wider_code), duka.add(your_code, "promotion"))
-    amina = staff("amina").with_header("idempotency-key", "first")
-    reply = simulate(() => amina.post("{promotion}/return", `{"reason":"Fraud"}`))
-    retry = amina.post("{promotion}/return", `{"reason":"Fraud"}`)
-    expect still_covered_by(retry) == id_in(approval)
-    if reply.end is :status(200) { expect retry.body == reply.body }
-  })
-}
-
-test "a revocation whose search runs out of time is saved, and only its own reply says so" {
-  with_server(() => {
-    duka = open_shop("DUKA")
-    paths = duka.add_all_approved([your_code, wider_code])
-    reply = duka.decide_too_slowly(() => revoke("amina", paths[0]))
+    (refused, _) = duka.add_with_wider_approval(verb)
+    reply = duka.decide_too_slowly(() => staff("amina").post("{refused}/{verb}", `{"reason":"No"}`))
     expect reply.json_at("search_cut_short") == "true" and still_covered_by(reply) is none
 
     power_loss()
     start([])
-    shown = duka.client.get(paths[0])
-    expect shown.text_at("status") == "revoked" and not shown.contains("search_cut_short")
-  })
-}
-
-test "a return whose search runs out of time is saved, and only its own reply says so" {
-  with_server(() => {
-    duka = open_shop("DUKA")
-    (_, promotion) = (duka.add_approved(wider_code), duka.add(your_code, "promotion"))
-    reply = duka.decide_too_slowly(() => send_back("amina", promotion))
-    expect reply.json_at("search_cut_short") == "true" and still_covered_by(reply) is none
-
-    power_loss()
-    start([])
-    shown = duka.client.get(promotion)
-    expect shown.text_at("status") == "returned" and not shown.contains("search_cut_short")
+    shown = duka.client.get(refused)
+    expect shown.text_at("status") == status and not shown.contains("search_cut_short")
   })
 }
