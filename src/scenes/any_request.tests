@@ -1,7 +1,7 @@
-// The server library makes up requests to every route, including those that are added later.
+// The routes as a whole. The server library makes up requests to each, including any that's added.
 import server/access_test { Customer }
 import server/request_search
-import server/scenarios
+import server/scenarios { anonymous }
 import ./helpers {
   approval_of, approve, open_shop, revoke, sale, saving, send_back, staff, with_server,
 }
@@ -43,4 +43,8 @@ test "each route keeps businesses apart" {
 
 test "no sequence of requests breaks a rule" (seed: request_search.Seed) {
   request_search.run(with_server, seed, set_up_customer)
+}
+
+test "anyone may ask whether the server is up" {
+  with_server(() => { expect anonymous().get("/healthz").status() == 200 })
 }

@@ -1,10 +1,10 @@
 // Approving, returning and revoking a template.
 import tasks
 import time
-import server/scenarios { checkpoint, move_clock }
+import server/scenarios { checkpoint, move_clock, start }
 import ./helpers {
-  approval_of, approve, open_shop, paid, receipt, revoke, sale, saving, send_back, staff,
-  with_server,
+  approval_of, approve, id_in, open_shop, paid, question, receipt, revoke, sale, saving, send_back,
+  staff, status_of, token_of, with_server,
 }
 
 with scenarios
@@ -31,6 +31,23 @@ test "a promotion needs two different reviewers" {
     expect second.text_at("status") == "approved"
     expect second.text_at("signatures.0.reviewer") == "reviewer:amina"
     expect second.text_at("signatures.1.reviewer") == "reviewer:otieno"
+  })
+}
+
+test "a signature still counts once its reviewer is removed" {
+  with_server(() => {
+    path = open_shop("DUKA").add("Sale today!", "promotion")
+    expect approve("amina", path).text_at("status") == "pending"
+    start(["REVIEWER_TOKENS=otieno:{token_of("otieno")}"])
+    expect approve("amina", path).status() == 401
+
+    second = approve("otieno", path)
+    expect second.text_at("status") == "approved" and second.int_at("signatures.size") == 2
+    expect second.text_at("signatures.0.reviewer") == "reviewer:amina"
+    expect second.text_at("signatures.1.reviewer") == "reviewer:otieno"
+    verdict = staff("smsc").post("/check", question("DUKA", "Sale today!"))
+    expect verdict.json_at("passes") == "true"
+      and verdict.text_at("approval.category") == "promotion"
   })
 }
 
@@ -100,6 +117,37 @@ test "a revoked approval passes nothing, and nor does what it covered" {
 }
 
 // ## Any decision
+
+test "a reason has at most 2,000 characters, however many bytes they take" {
+  with_server(() => {
+    duka = open_shop("DUKA")
+    (longest, too_long) = ("ũ".repeat(2000), "ũ".repeat(2001))
+    for (path, verb, status) in [
+      (duka.add(receipt), "return", "pending"),
+      (duka.add_approved(sale), "revoke", "approved"),
+    ] {
+      expect staff("amina").post("{path}/{verb}", `{"reason":"` + too_long + `"}`).status() == 400
+      expect status_of(path) == status
+      expect staff("amina").post("{path}/{verb}", `{"reason":"` + longest + `"}`).status() == 200
+      expect duka.client.get(path).text_at("objection.reason") == longest
+    }
+  })
+}
+
+test "a decision gets 404 unless its sender and its id are both exact" {
+  with_server(() => {
+    (soko, _) = (open_shop("SOKO"), open_shop("DUKA"))
+    path = soko.add(receipt)
+    unknown = "{soko.templates()}/{"0".repeat(id_in(path).size)}"
+    for wrong in [unknown, path.replace("SOKO", "soko"), path.replace("SOKO", "DUKA")] {
+      expect approve("amina", wrong).status() == 404
+      expect send_back("amina", wrong).status() == 404
+      expect revoke("amina", wrong).status() == 404
+    }
+
+    expect status_of(path) == "pending"
+  })
+}
 
 // After the step back, the store's own time stays at 09:00:00.123.
 test "a decision has the clock's time to the millisecond, even once that's set back" {

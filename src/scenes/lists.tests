@@ -22,6 +22,24 @@ test "a sender's templates are listed in pages, newest first" {
   })
 }
 
+test "a page has 50 templates, unless a limit of 1 to 100 is given" {
+  with_server(() => {
+    (duka, amina) = (open_shop("DUKA"), staff("amina"))
+    for number in 1..=51 { _ = duka.submit("Hello {number}") }
+    for (list, last) in [(duka.templates(), "Hello 1"), ("/queue", "Hello 51")] {
+      first = amina.get(list)
+      expect first.int_at("templates.size") == 50
+      second = amina.get("{list}?from={first.text_at("next")}")
+      expect second.int_at("templates.size") == 1 and second.text_at("templates.0.text") == last
+      expect not second.contains(`"next"`)
+
+      for (limit, status) in [("0", 400), ("101", 400), ("x", 400), ("1", 200), ("100", 200)] {
+        expect amina.get("{list}?limit={limit}").status() == status
+      }
+    }
+  })
+}
+
 test "an empty cursor asks for the first page" {
   with_server(() => {
     duka = open_shop("DUKA")
@@ -46,6 +64,14 @@ test "a sender's templates stay in order if the clock goes back, even across a r
 
     page = duka.client.get(duka.templates())
     expect [0, 1, 2].map(n => page.text_at("templates.{n}.text")) == ["Three", "Two", "One"]
+  })
+}
+
+test "a mistyped sender's list is empty, and isn't an error" {
+  with_server(() => {
+    _ = open_shop("SOKO").submit(receipt)
+    reply = staff("amina").get("/senders/soko/templates")
+    expect reply.status() == 200 and reply.body == `{"templates":[]}`
   })
 }
 

@@ -27,3 +27,21 @@ test "a new key gives a sender room for 5,000 more templates, and nothing else d
     expect after.size == 10_000 and after[5000..] == before
   })
 }
+
+test "approved, loose and covered templates all count, and a malformed one doesn't" {
+  set_time_limit(5m)
+  with_server(() => {
+    duka = open_shop("DUKA")
+    _ = duka.add_approved("Hello")
+    expect duka.submit(`Hi {text:30}`).text_at("status") == "too_loose"
+    expect duka.submit(`Hi {customer}`).status() == 400
+    for _ in 0..4998 {
+      reply = duka.submit("Hello")
+      expect reply.status() == 201 and reply.text_at("status") == "covered"
+    }
+
+    duka.expect_no_room()
+    malformed = duka.submit(`Hi {customer}`)
+    expect malformed.status() == 400 and malformed.text_at("error") == "unknown_kind"
+  })
+}

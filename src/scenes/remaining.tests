@@ -2,8 +2,9 @@
 import tasks
 import server/scenarios { Reply, power_loss, set_disk_fault, start, wait }
 import ./helpers {
-  Shop, approval_of, approve, id_in, narrower_approvals, open_shop, revoke, sale, send_back, staff,
-  status_of, still_covered_by, tight_pin, wide_pin, wider_code, with_server, your_code,
+  Shop, approval_of, approve, conflict_in, id_in, narrower_approvals, open_shop, revoke, sale,
+  send_back, staff, status_of, still_covered_by, tight_pin, wide_pin, wider_code, with_server,
+  your_code,
 }
 
 with scenarios
@@ -206,6 +207,24 @@ test "whatever fails, a return's or a revocation's retry names the approval that
     retry = amina.post("{refused}/{verb}", `{"reason":"Fraud"}`)
     expect still_covered_by(retry) == id_in(wider)
     if reply.end is :status(200) { expect retry.body == reply.body }
+  })
+}
+
+test "a repeated revocation names the approvals that it first did, though they're now revoked" {
+  with_server(() => {
+    duka = open_shop("DUKA")
+    wide = duka.add_approved(wide_pin)
+    (promotion, duplicate) =
+      (duka.add_approved(tight_pin, "promotion"), duka.add_approved(wide_pin))
+    amina = staff("amina").with_header("idempotency-key", "first")
+    first = amina.post("{wide}/revoke", `{"reason":"Fraud"}`)
+    expect still_covered_by(first) == id_in(duplicate)
+    expect narrower_approvals(first) == [id_in(promotion), id_in(duplicate)]
+
+    for path in [promotion, duplicate] { expect revoke("amina", path).status() == 200 }
+    repeat = amina.post("{wide}/revoke", `{"reason":"Fraud"}`)
+    expect repeat.status() == 200 and repeat.body == first.body
+    expect conflict_in(revoke("amina", wide)) == "not_approved"
   })
 }
 

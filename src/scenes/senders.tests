@@ -1,6 +1,6 @@
 // Registering a sender, and replacing its key.
 import server/scenarios { anonymous, kill, start }
-import ./helpers { open_shop, receipt, register, staff, with_key, with_server }
+import ./helpers { conflict_in, open_shop, receipt, register, staff, with_key, with_server }
 
 with scenarios
 
@@ -46,5 +46,20 @@ test "a new key stops the old one, and keeps the templates" {
     key = staff("root").post("/senders/DUKA/key", "").text_at("key")
     expect duka.client.get(path).status() == 401
     expect with_key("DUKA", key).get(path).status() == 200
+  })
+}
+
+test "a repeated registration or replacement doesn't show a key again, or change it" {
+  with_server(() => {
+    registering = staff("root").with_header("idempotency-key", "first")
+    expect registering.post("/senders", `{"sender":"DUKA"}`).status() == 201
+    again = registering.post("/senders", `{"sender":"DUKA"}`)
+    expect conflict_in(again) == "already_done" and not again.body.contains(`"key"`)
+
+    replacing = staff("root").with_header("idempotency-key", "second")
+    replaced = replacing.post("/senders/DUKA/key", "")
+    expect replaced.status() == 200
+    expect conflict_in(replacing.post("/senders/DUKA/key", "")) == "already_done"
+    expect with_key("DUKA", replaced.text_at("key")).get("/senders/DUKA/templates").status() == 200
   })
 }

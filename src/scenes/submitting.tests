@@ -1,6 +1,6 @@
 // Submitting a template, and what's refused.
-import server/scenarios
-import ./helpers { open_shop, receipt, with_server, your_code }
+import server/scenarios { wait }
+import ./helpers { open_shop, paths_of, receipt, with_server, your_code }
 
 with scenarios
 
@@ -66,5 +66,17 @@ test "whatever fails, an acknowledged submission is kept, and a retry doesn't sa
     expect retry.status() == 201
     if reply.end is :status(201) { expect retry.body == reply.body }
     expect duka.client.get(duka.templates()).int_at("templates.size") == 1
+  })
+}
+
+test "a repeated submission gets the first reply for about a day, and is then saved again" {
+  with_server(() => {
+    var duka = open_shop("DUKA")
+    duka.client = duka.client.with_header("idempotency-key", "first")
+    first = duka.submit(receipt)
+    wait(23h)
+    expect duka.submit(receipt).body == first.body
+    wait(2h)
+    expect duka.submit(receipt).status() == 201 and paths_of("DUKA").size == 2
   })
 }
