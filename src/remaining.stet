@@ -1,11 +1,13 @@
 // The search for approvals that still pass the messages of a template that a reviewer has refused.
 //
-// Comparing templates may take longer than a change is allowed, so `compare_more` does it
-// beforehand, and the change only calls `oldest`. A template is never reworded, so a comparison
-// stays true whatever is decided in between.
+// Comparing templates may take longer than a change is allowed, so `Search.go_on` does it between
+// changes, and a change only asks for `Search.findings`. A template is never reworded, so a
+// comparison stays true whatever is decided in between.
+import cores
+import tasks
 import ./coverage { covers }
 import ./matching
-import ./state { State, TemplateKey }
+import ./state { State, TemplateKey, database }
 import ./template { Template }
 import ./wording { Part }
 
@@ -15,6 +17,85 @@ pub table Side | max_named: Int {
   wider        | 1
   narrower     | 100
 }
+
+// For each approval that has been compared, by its id, whether it's on the side that's searched.
+pub type Comparisons = Map<Text, Bool>
+
+// ## A timed search
+
+// A sender's contrived approvals could take minutes to compare, and mustn't prevent a decision.
+const max_search_time = 5s
+
+pub type Search {
+  refused: TemplateKey,
+  known: Map<Side, Comparisons>,
+  deadline: MonotonicTime,
+  is_cut_short: Bool = false,
+}
+
+// The sides are searched in the order given.
+pub fn Search.new(take refused: TemplateKey, sides: [Side]) -> Search {
+  Search {
+    refused,
+    known: Map.of(sides, side => (side, Comparisons())),
+    deadline: Clock.monotonic() + max_search_time,
+  }
+}
+
+// `ids` has the oldest approvals on each side that was searched.
+pub data Findings { ids: Map<Side, List<Text>>, is_cut_short: Bool }
+
+// Returns none if the search has to go on first. It compares nothing, so a change may call it.
+pub fn Search.findings(self, state: State) -> Findings? {
+  template = saved_template(state, @refused)
+  var ids = Map<Side, List<Text>>()
+  for side, known in @known {
+    found = oldest(state, @refused, template.wording.parts, side, known)
+    if not found.is_certain and not @is_cut_short { return none }
+    ids[side] = found.ids
+  }
+
+  Findings { ids, is_cut_short: @is_cut_short }
+}
+
+// Makes the comparisons that `findings` needs, unless it runs out of time or room.
+pub fn Search.go_on(edit self) {
+  is_finished = tasks.limit_waits(@deadline - Clock.monotonic(), () => {
+    for side, edit known in @known {
+      if not search_side(@refused, side, edit known) { return false }
+    }
+
+    true
+  })
+
+  if not is_finished {
+    Log.line("gave up comparing a template that's being refused with its sender's approvals")
+    @is_cut_short = true
+  }
+}
+
+// Returns false if it runs out of time or room. `known` then still has the approvals found so far.
+fn search_side(refused: TemplateKey, side: Side, edit known: Comparisons) -> Bool {
+  state = database.state()
+  template = saved_template(state, refused)
+  var last_found = ""
+  for _ in 0..side.max_named {
+    (more, found) = cores.compute(
+      () => compare_more(state, refused, template.wording.parts, side, last_found, copy known)
+    ) else return false
+
+    known = more
+    last_found = found else break
+  }
+
+  true
+}
+
+fn saved_template(state: State, key: TemplateKey) -> Template {
+  state.templates.get(key) else panic("templates are never removed")
+}
+
+// ## One side's approvals, and what's proved of them
 
 spec fn Side.includes(self, approval: Template, refused: [Part]) -> Bool {
   match self {
@@ -30,9 +111,6 @@ spec fn Side.must_find(self, approval: Template, refused: [Part]) -> Bool {
     :narrower => coverage.compare(refused, approval.wording.parts) is not :undecided
   }
 }
-
-// For each approval that has been compared, by its id, whether it's on the side that's searched.
-pub type Comparisons = Map<Text, Bool>
 
 spec fn are_right(
   state: State,
@@ -78,7 +156,7 @@ spec fn other_approval(state: State, refused: TemplateKey, id: Str) -> Template?
 }
 
 // It isn't certain if an approval that might belong among the ids hasn't been compared.
-pub data Found { ids: List<Text> = [], is_certain: Bool = true }
+data Found { ids: List<Text> = [], is_certain: Bool = true }
 
 spec fn Side.room(self) -> Int {
   if self is :wider { 1 } else { 100 }
@@ -97,7 +175,7 @@ spec fn is_oldest_first(ids: [Text]) -> Bool {
 }
 
 // `parts` are those of the refused template. The same wording needs no comparison.
-pub fn oldest(
+fn oldest(
   state: State,
   refused: TemplateKey,
   parts: [Part],
@@ -165,7 +243,7 @@ pub fn oldest(
 
 // Compares the approvals that are newer than `after`, up to the next one that's on this side.
 // Returns that one's id too, if there is one.
-pub fn compare_more(
+fn compare_more(
   state: State,
   refused: TemplateKey,
   parts: [Part],

@@ -4,6 +4,7 @@ import json { Json }
 import server/http
 import ./looseness
 import ./objections { EarlierObjection }
+import ./remaining { Findings }
 import ./sms
 import ./state { State, TemplateKey }
 import ./template { Category, Objection, Signature, Status, Template }
@@ -77,6 +78,14 @@ pub fn TemplateReply.new(state: State, key: TemplateKey, template: Template) -> 
     },
     analysis: Analysis(template.wording.parts),
   }
+}
+
+// Adds what a return's or a revocation's search has found.
+pub fn TemplateReply.with_findings(take self, findings: Findings) -> TemplateReply {
+  @still_covered_by = findings.ids.get(:wider)?.first()
+  @narrower_approvals = findings.ids.get(:narrower)
+  if findings.is_cut_short { @search_cut_short = true }
+  self
 }
 
 spec fn can_be_signed(state: State, sender: Str, template: Template) -> Bool {

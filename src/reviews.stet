@@ -1,14 +1,13 @@
 // The reviewers' routes.
-import cores
 import error
 import json { Json }
-import tasks
 import server/http { Request, Response }
+import server/saved_state { Tx }
 import server/verbs { Verbs }
 import ./access { Reviewer }
 import ./approvals { passes }
 import ./looseness
-import ./remaining { Comparisons, Side }
+import ./remaining { Search, Side }
 import ./replies { Paging, TemplatePage, TemplateReply }
 import ./state { State, TemplateKey, database }
 import ./template { Objection, Reason, Signature, Template }
@@ -35,106 +34,68 @@ fn queue(_: Reviewer, request: Request, paging: Paging) -> TemplatePage {
 }
 
 fn approve(reviewer: Reviewer, request: Request, sender: Str, id: Str) -> Response {
-  decide(reviewer, request, (sender, id), :approve)
+  database.write(request, reviewer.caller, (state, tx) => {
+    http.json_of(200, decide(edit state, edit tx, (sender, id), :approve))
+  })
 }
 
 data Why is Json { reason: Reason }
 
 fn send_back(reviewer: Reviewer, request: Request, sender: Str, id: Str, why: Why) -> Response {
-  decide(reviewer, request, (sender, id), :send_back(why.reason))
+  refuse(reviewer, request, (sender, id), :send_back(why.reason), sides: [:wider])
 }
 
+// The wider side goes first, so that the other can't use up the search's time.
 fn revoke(reviewer: Reviewer, request: Request, sender: Str, id: Str, why: Why) -> Response {
-  decide(reviewer, request, (sender, id), :revoke(why.reason))
+  refuse(reviewer, request, (sender, id), :revoke(why.reason), sides: [:wider, :narrower])
 }
 
 type Decision = approve | send_back(Reason) | revoke(Reason)
 
-// A sender's contrived approvals could take minutes to compare, and mustn't prevent a decision.
-const max_search_time = 5s
-
-data Search {
-  wider: Comparisons = Map(),
-  narrower: Comparisons = Map(),
-  has_given_up: Bool = false,
-}
-
-// The status with which `try_to_decide` undoes a decision whose search has to go on. It's never
-// sent.
-const too_early = 425
-
-// The reply to a return or a revocation says which approvals still pass the template's messages.
-fn decide(reviewer: Reviewer, request: Request, key: TemplateKey, decision: Decision) -> Response {
-  deadline = Clock.monotonic() + max_search_time
-  var search = Search {}
+// Returns or revokes a template. The reply names the approvals that are left on these sides.
+fn refuse(
+  reviewer: Reviewer,
+  request: Request,
+  key: TemplateKey,
+  decision: Decision,
+  sides: [Side],
+) -> Response {
+  var search = Search(key, sides)
   loop {
-    response = try_to_decide(reviewer, request, key, decision, search)
-    if response.status != too_early { return response }
-
-    // The wider side goes first, so that the other can't use up its time.
-    is_finished = tasks.limit_waits(deadline - Clock.monotonic(), () => {
-      search_side(key, :wider, edit search.wider)
-        and (decision is not :revoke(_) or search_side(key, :narrower, edit search.narrower))
-    })
-
-    if not is_finished {
-      Log.line("gave up comparing a template that's being refused with its sender's approvals")
-      search.has_given_up = true
-    }
+    if try_to_refuse(reviewer, request, key, decision, search) is some(response) { return response }
+    search.go_on()
   }
 }
 
-// Returns false if it runs out of time or room. `known` then still has the approvals found so far.
-fn search_side(key: TemplateKey, side: Side, edit known: Comparisons) -> Bool {
-  state = database.state()
-  template = state.templates.get(key) else panic("templates are never removed")
-  parts = template.wording.parts
-  var last_found = ""
-  for _ in 0..side.max_named {
-    (more, found) = cores.compute(
-      () => remaining.compare_more(state, key, parts, side, last_found, copy known)
-    ) else return false
-
-    known = more
-    last_found = found else break
-  }
-
-  true
-}
-
-fn try_to_decide(
+// Returns none, and saves nothing, if the search has to go on first. The reply is made inside the
+// change, so that it's true as the decision is saved, and a repeated request gets it again.
+fn try_to_refuse(
   reviewer: Reviewer,
   request: Request,
   key: TemplateKey,
   decision: Decision,
   search: Search,
-) -> Response {
+) -> Response? {
   database.write(request, reviewer.caller, (state, tx) => {
-    // A bad approval has to be stopped, even if the disk is nearly full.
-    if decision is :revoke(_) { tx.allow_when_full() }
-
-    template = save(edit state, key, decision, Signature { reviewer: tx.user_id, at: times.now() })
-    var reply = TemplateReply(state, key, template)
-    if decision is :approve { return http.json_of(200, reply) }
-
-    wider = remaining.oldest(state, key, template.wording.parts, :wider, search.wider)
-    reply.still_covered_by = wider.ids.first()
-    var is_certain = wider.is_certain
-    if decision is :revoke(_) {
-      narrower = remaining.oldest(state, key, template.wording.parts, :narrower, search.narrower)
-      reply.narrower_approvals = narrower.ids
-      is_certain = is_certain and narrower.is_certain
+    reply = decide(edit state, edit tx, key, decision)
+    findings = search.findings(state) else {
+      // A request may only write again after a rollback and a failure.
+      tx.rollback()
+      fail error.conflict(code: "search_unfinished")
     }
 
-    if search.has_given_up {
-      reply.search_cut_short = true
-    } else if not is_certain {
-      tx.rollback()  // This lets the request write again.
-      return http.empty(too_early)
-    }
+    http.json_of(200, reply.with_findings(findings))
+  }) catch error.Error { code: "search_unfinished", .. } {
+    return none
+  }
+}
 
-    http.json_of(200, reply)
-  })
+fn decide(edit state: State, edit tx: Tx, key: TemplateKey, decision: Decision) -> TemplateReply {
+  // A bad approval has to be stopped, even if the disk is nearly full.
+  if decision is :revoke(_) { tx.allow_when_full() }
+
+  template = save(edit state, key, decision, Signature { reviewer: tx.user_id, at: times.now() })
+  TemplateReply(state, key, template)
 }
 
 // Returns the template as the decision leaves it.
