@@ -1,5 +1,5 @@
 // Searches of a sender's approved templates.
-import ./coverage
+import ./coverage { Sampled }
 import ./matching
 import ./state { State, TemplateKey }
 import ./template { Category, Template }
@@ -16,12 +16,6 @@ pub fn for_message(state: State, sender: Str, message: [Char]) -> Approval? {
       and template.status is :approved
       and template.category == approval.category
       and fits(template.wording.parts, message)
-  } else {
-    every id: Text {
-      if state.templates.row((sender, id)) is some(template) and template.status is :approved {
-        not fits(template.wording.parts, message)
-      }
-    }
   }
 
   // A promotion is never reported as something else.
@@ -81,8 +75,7 @@ pub fn for_template(state: State, sender: Str, new: Wording, category: Category)
     }
   }
 
-  // One message rules out nearly every approval, in far less time than a comparison takes.
-  sample = wording.filled(new.parts, free_text: 'a')
+  sampled = Sampled(new.parts)
   for row in state.templates.all_with_key(it => it.approved, sender) {
     invariant every id: Text {
       if is_cover(state, (sender, id), new, category) and is_decided(state, (sender, id), new) {
@@ -91,8 +84,9 @@ pub fn for_template(state: State, sender: Str, new: Wording, category: Category)
     }
 
     template = row.value()
-    is_candidate = matching.matches(template.wording.parts, sample)
-    if is_candidate and template.vouches_for(new, category) { return row.key().1 }
+    if template.is_approved_for(category) and sampled.is_covered_by(template.wording.parts) {
+      return row.key().1
+    }
   }
 
   none

@@ -48,6 +48,24 @@ pub fn compare(approved: [Part], new: [Part], max_work: Int = usual_max_work) ->
   :covered
 }
 
+// A template to find a cover for, with one of its messages. That message rules out nearly every
+// approval, in far less time than a comparison takes.
+pub type Sampled { parts: [Part], message: List<Char> }
+  claim fits(@parts, @message)
+
+pub fn Sampled.new(parts: [Part]) -> Sampled {
+  claim result.parts == parts
+
+  Sampled { parts, message: wording.filled(parts, free_text: 'a') }
+}
+
+// It's false if the comparison runs out of work.
+pub fn Sampled.is_covered_by(self, wide: [Part]) -> Bool {
+  claim result == (covers(wide, @parts) and compare(wide, @parts) is not :undecided)
+
+  matching.matches(wide, @message) and compare(wide, @parts) is :covered
+}
+
 // Something left to show: however a message goes on from this place in the new template, one of
 // these places in the approved template accepts it.
 data Goal { in_new: Place, in_approved: List<Place> }

@@ -5,8 +5,7 @@
 // comparison stays true whatever is decided in between.
 import cores
 import tasks
-import ./coverage { covers }
-import ./matching
+import ./coverage { Sampled, covers }
 import ./state { State, TemplateKey, database }
 import ./template { Template }
 import ./wording { Part }
@@ -255,8 +254,7 @@ fn compare_more(
     are_right(state, refused.0, parts, side, result.0)
   }
 
-  // One message rules out nearly every approval, in far less time than a comparison takes.
-  sample = wording.filled(parts, free_text: 'a')
+  sampled = Sampled(parts)
   for row in state.templates.all_with_key(it => it.approved, refused.0).after((refused.0, after)) {
     invariant if are_right(state, refused.0, parts, side, old known) {
       are_right(state, refused.0, parts, side, known)
@@ -270,8 +268,8 @@ fn compare_more(
 
     if not known.has(id) {
       known[id] = match side {
-        :wider => is_cover(theirs, parts, sample)
-        :narrower => is_cover(parts, theirs, wording.filled(theirs, free_text: 'a'))
+        :wider => sampled.is_covered_by(theirs)
+        :narrower => Sampled(theirs).is_covered_by(parts)
       }
     }
 
@@ -279,8 +277,4 @@ fn compare_more(
   }
 
   (known, none)
-}
-
-fn is_cover(wide: [Part], narrow: [Part], narrow_sample: [Char]) -> Bool {
-  matching.matches(wide, narrow_sample) and coverage.compare(wide, narrow) is :covered
 }

@@ -70,9 +70,12 @@ pub fn Template.vouches_for(self, new: Wording, category: Category) -> Bool {
 
   claim if result and category is :promotion { @category is :promotion }
 
-  @status is :approved
-    and @category.signatures_needed >= category.signatures_needed
-    and coverage.compare(@wording.parts, new.parts) is :covered
+  @is_approved_for(category) and coverage.compare(@wording.parts, new.parts) is :covered
+}
+
+// Whether it's approved, with as many signatures as that category needs.
+pub fn Template.is_approved_for(self, category: Category) -> Bool {
+  @status is :approved and @category.signatures_needed >= category.signatures_needed
 }
 
 // A covered template stays covered until it has all the signatures that its category needs.
