@@ -135,107 +135,115 @@ pub State is saved_state.Stored {
     if @sender_with_key(key_hash) is none { fail error.new(401, code: "key_replaced") }
   }
 
+  // Each rule is checked at every change, and the first that's broken is reported. One that has a
+  // `proved require` is also proved of every route. Their conditions follow, in the same order.
   fn rules(before: State, after: State, edit tx: Tx) {
-    State { senders, templates } = after
+    // A loose template gets nowhere.
+    kept_from_queue =
+      tx.keeps_rule("a loose template never reaches a reviewer", queues_none_loose(before, after))
+    proved require kept_from_queue
+    kept_unapproved =
+      tx.keeps_rule("a loose template is never approved", approves_none_loose(before, after))
+    proved require kept_unapproved
 
-    by_admin = senders.all_changes(before.senders, (_, _, _) => tx.role == Role.admin.number)
-    tx.guard_rule("only an admin can change a sender", by_admin)
-
-    by_own_business = templates.all_changes(before.templates, ((sender, _), was, _) => {
-      was is not none or tx.user_id == Role.business.caller_id(sender)
-    })
-
-    tx.guard_rule("only a sender's business can submit its templates", by_own_business)
-
-    // A pending template may have been saved by a release that let more through.
-    approved_is_tight = templates.all_changes(before.templates, (_, _, now) => {
-      if now is some(template) and template.status is :approved {
-        looseness.problems(template.wording.parts).is_empty()
-      } else {
-        true
-      }
-    })
-
-    kept_approved_is_tight = tx.keeps_rule("a loose template is never approved", approved_is_tight)
-    proved require kept_approved_is_tight
-
-    by_reviewer = templates.all_changes(before.templates, (_, was, now) => {
-      if now is some(template) { is_decided_by_caller(was, template, tx) } else { true }
-    })
-
-    tx.guard_rule("only a reviewer can decide, and only in their own name", by_reviewer)
-
-    is_unaltered = templates.all_changes(before.templates, (_, was, now) => {
-      was is none or (now?.wording == was?.wording and now?.category == was?.category)
-    })
-
-    kept_unaltered =
-      tx.keeps_rule("a template is never reworded, relabeled or removed", is_unaltered)
-    proved require kept_unaltered
-
-    in_order = templates.all_changes(
-      before.templates,
-      (_, was, now) => is_next_status(was?.status, now?.status),
-    )
-    kept_in_order = tx.keeps_rule("a review's steps come in order", in_order)
-    proved require kept_in_order
-
-    loose_is_stopped = templates.all_changes(before.templates, (_, was, now) => {
-      if was is none and now is some(template) and template.status is :pending {
-        looseness.problems(template.wording.parts).is_empty()
-      } else {
-        true
-      }
-    })
-
-    kept_loose_is_stopped =
-      tx.keeps_rule("a loose template never reaches a reviewer", loose_is_stopped)
-    proved require kept_loose_is_stopped
-
-    is_covered = templates.all_changes(before.templates, ((sender, _), was, now) => {
-      if was is none and now is some(template) and template.status is :covered(approval_id) {
-        before.vouches_for((sender, approval_id), template.wording, template.category)
-      } else {
-        true
-      }
-    })
-
-    kept_covered = tx.keeps_rule("only a covered template skips review", is_covered)
+    // A covered template depends on its cover.
+    kept_covered =
+      tx.keeps_rule("only a covered template skips review", new_covers_hold(before, after))
     proved require kept_covered
+    kept_lapsed =
+      tx.keeps_rule("a lapsed template is never signed", changes_none_lapsed(before, after))
+    proved require kept_lapsed
 
-    lapsed_is_final = templates.all_changes(before.templates, ((sender, _), was, _) => {
-      if was is some(template) and template.status is :covered(approval_id) {
-        before.templates.get((sender, approval_id))?.status == :approved
-      } else {
-        true
-      }
-    })
-
-    kept_lapsed_is_final = tx.keeps_rule("a lapsed template is never signed", lapsed_is_final)
-    proved require kept_lapsed_is_final
-
-    within_quota = templates.all_changes(before.templates, ((sender, _), was, _) => {
-      was is not none or after.quota_used(sender) <= max_templates_per_key
-    })
-
-    tx.guard_rule(
-      "a sender submits at most 5,000 templates with one key",
-      within_quota,
-      message: "This sender has too many templates.",
-    )
-
-    // Whatever was done with an old key, the business isn't locked out by it.
-    quota_is_renewed = senders.all_changes(before.senders, (sender, was, now) => {
-      was is none or now?.key_hash == was?.key_hash or after.quota_used(sender) == 0
-    })
-
-    kept_quota_is_renewed = tx.keeps_rule("a new key has the whole quota", quota_is_renewed)
-    proved require kept_quota_is_renewed
-
+    // This speaks of every row and every message, so it's only proved. The `if` leaves out
+    // state.tests, which breaks rules on purpose. package.stet lets no route skip a proof.
     if not tx.skips_proof {
       proved require if before.covers_are_right() { after.covers_are_right() }
     }
+
+    // A review only goes forward.
+    kept_unaltered = tx.keeps_rule(
+      "a template is never reworded, relabeled or removed",
+      alters_none(before, after),
+    )
+    proved require kept_unaltered
+    kept_in_order = tx.keeps_rule("a review's steps come in order", steps_in_order(before, after))
+    proved require kept_in_order
+
+    // Each role makes its own changes.
+    tx.guard_rule("only an admin can change a sender", senders_by_admin(before, after, tx))
+    tx.guard_rule(
+      "only a sender's business can submit its templates",
+      submissions_by_business(before, after, tx),
+    )
+    tx.guard_rule(
+      "only a reviewer can decide, and only in their own name",
+      decisions_by_reviewer(before, after, tx),
+    )
+
+    // Each key has a quota.
+    tx.guard_rule(
+      "a sender submits at most 5,000 templates with one key",
+      is_within_quota(before, after),
+      message: "This sender has too many templates.",
+    )
+    kept_renewed = tx.keeps_rule("a new key has the whole quota", renews_quota(before, after))
+    proved require kept_renewed
   }
+}
+
+// ## A loose template gets nowhere
+
+fn queues_none_loose(before: State, after: State) -> Bool {
+  after.templates.all_changes(before.templates, (_, was, now) => {
+    was is not none or not is_loose_and(:pending, now)
+  })
+}
+
+// A pending template may have been saved by a release that let more through.
+fn approves_none_loose(before: State, after: State) -> Bool {
+  after.templates.all_changes(before.templates, (_, _, now) => not is_loose_and(:approved, now))
+}
+
+fn is_loose_and(status: Status, row: Template?) -> Bool {
+  row is some(template)
+    and template.status == status
+    and not looseness.problems(template.wording.parts).is_empty()
+}
+
+// ## A covered template depends on its cover
+
+fn new_covers_hold(before: State, after: State) -> Bool {
+  after.templates.all_changes(before.templates, ((sender, _), was, now) => {
+    if was is none and now is some(template) and template.status is :covered(approval_id) {
+      before.vouches_for((sender, approval_id), template.wording, template.category)
+    } else {
+      true
+    }
+  })
+}
+
+fn changes_none_lapsed(before: State, after: State) -> Bool {
+  after.templates.all_changes(before.templates, ((sender, _), was, _) => {
+    if was is some(template) and template.status is :covered(approval_id) {
+      before.templates.get((sender, approval_id))?.status == :approved
+    } else {
+      true
+    }
+  })
+}
+
+// ## A review only goes forward
+
+fn alters_none(before: State, after: State) -> Bool {
+  after.templates.all_changes(before.templates, (_, was, now) => {
+    was is none or (now?.wording == was?.wording and now?.category == was?.category)
+  })
+}
+
+fn steps_in_order(before: State, after: State) -> Bool {
+  after.templates.all_changes(before.templates, (_, was, now) => {
+    is_next_status(was?.status, now?.status)
+  })
 }
 
 fn is_next_status(was: Status?, now: Status?) -> Bool {
@@ -246,6 +254,24 @@ fn is_next_status(was: Status?, now: Status?) -> Bool {
     (some(:approved), some(:revoked(_))) => true
     else => was == now
   }
+}
+
+// ## Each role makes its own changes
+
+fn senders_by_admin(before: State, after: State, tx: Tx) -> Bool {
+  after.senders.all_changes(before.senders, (_, _, _) => tx.role == Role.admin.number)
+}
+
+fn submissions_by_business(before: State, after: State, tx: Tx) -> Bool {
+  after.templates.all_changes(before.templates, ((sender, _), was, _) => {
+    was is not none or tx.user_id == Role.business.caller_id(sender)
+  })
+}
+
+fn decisions_by_reviewer(before: State, after: State, tx: Tx) -> Bool {
+  after.templates.all_changes(before.templates, (_, was, now) => {
+    if now is some(template) { is_decided_by_caller(was, template, tx) } else { true }
+  })
 }
 
 fn is_decided_by_caller(was: Template?, now: Template, tx: Tx) -> Bool {
@@ -262,4 +288,19 @@ fn is_decided_by_caller(was: Template?, now: Template, tx: Tx) -> Bool {
 
 fn is_callers(signature: Signature, tx: Tx) -> Bool {
   signature.reviewer == tx.user_id and times.is_current(signature.at, tx.now)
+}
+
+// ## Each key has a quota
+
+fn is_within_quota(before: State, after: State) -> Bool {
+  after.templates.all_changes(before.templates, ((sender, _), was, _) => {
+    was is not none or after.quota_used(sender) <= max_templates_per_key
+  })
+}
+
+// Whatever was done with an old key, the business isn't locked out by it.
+fn renews_quota(before: State, after: State) -> Bool {
+  after.senders.all_changes(before.senders, (sender, was, now) => {
+    was is none or now?.key_hash == was?.key_hash or after.quota_used(sender) == 0
+  })
 }
