@@ -11,7 +11,7 @@ import ./template { Template }
 import ./wording { Part }
 
 // A wider approval passes all of the refused template's messages, and a narrower one passes no
-// others. One that has just the same messages is on both sides.
+// others. One that has just the same messages is on both sides. `Side.room` checks these numbers.
 pub table Side | max_named: Int {
   wider        | 1
   narrower     | 100
@@ -157,6 +157,8 @@ spec fn other_approval(state: State, refused: TemplateKey, id: Str) -> Template?
 // It isn't certain if an approval that might belong among the ids hasn't been compared.
 data Found { ids: List<Text> = [], is_certain: Bool = true }
 
+// This repeats `max_named` on purpose. The claims use it and the code uses that, so a slip in
+// either fails the proof.
 spec fn Side.room(self) -> Int {
   if self is :wider { 1 } else { 100 }
 }

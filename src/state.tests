@@ -66,7 +66,7 @@ test "only an admin can give a sender more room" {
   expect broken == if role is :admin { none } else { "only an admin can change a sender" }
 }
 
-test "another sender's templates don't count toward that limit" {
+test "another sender's templates don't count toward a sender's 5,000" {
   var before = State {}
   (other, template) = (each("DUK", "DUKA2"), submitted("Karibu"))
   for id in 0..5000 { before.templates.put((other, "{id}"), copy template) }

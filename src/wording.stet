@@ -179,6 +179,7 @@ pub fn filled(parts: [Part], free_text: FreeChar) -> List<Char> {
   parts.flat_map(part => part.filled(free_text))
 }
 
+// `longest_value` says the same, so that each checks the other. Keep the two apart.
 fn Part.filled(self, free_text: FreeChar) -> List<Char> {
   claim result == longest_value(self, free_text)
 

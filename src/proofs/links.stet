@@ -133,8 +133,8 @@ proof fn link_value_is_real(part: Part, word: Word, rest: LinkExample) {
   claim part is :fixed(_) or every c in value { c is not ' ' | '\n' | '\r' }
 
   if part is :blank(Blank { kind: :text, max, .. }) {
-    wording.letters_complete(:text, 'a', max - 1)
-    wording.letters_complete(:text, value[0], max)
+    wording.repeated_char_completes(:text, 'a', max - 1)
+    wording.repeated_char_completes(:text, value[0], max)
     visible_looks_like_itself(part, value)
   } else {
     plain_look_is_real(part)

@@ -149,7 +149,7 @@ proof fn most_digits_is_real(part: Part) {
   }
 
   wording.longest_value_is_allowed(part, '1')
-  if part is :blank(blank) { wording.letters_complete(:code, '1', blank.max) }
+  if part is :blank(blank) { wording.repeated_char_completes(:code, '1', blank.max) }
   if is_invisible(part) { plain_look_is_real(part) } else { visible_looks_like_itself(part, value) }
 }
 

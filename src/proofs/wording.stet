@@ -26,6 +26,8 @@ pub spec fn longest_message(parts: [Part], free_text: FreeChar) -> [Char] {
   longest_value(parts[0], free_text) + longest_message(parts[1..], free_text)
 }
 
+// This repeats `Part.filled` on purpose. The lemmas are about this, and the code is proved equal to
+// it, so a slip in either fails a proof.
 pub spec fn longest_value(part: Part, free_text: FreeChar) -> [Char] {
   match part {
     :fixed(c) => [c]
@@ -52,14 +54,15 @@ proof fn ones_complete(scan: Scan, count: Int) {
   if count > 0 and scan.next('1') is some(next) { ones_complete(next, count - 1) }
 }
 
-pub proof fn letters_complete(scan: Scan, c: Char, count: Int) {
+// One character, repeated, fills a code, free text, digits or a name.
+pub proof fn repeated_char_completes(scan: Scan, c: Char, count: Int) {
   require scan is :code | :text | :digits | :name(_),
     scan.next(c) is some(next) and next.is_complete()
   require count > 0 or scan.is_complete()
   claim scan.is_completed_by(repeated(c, count))
   decreases count
 
-  if count > 0 and scan.next(c) is some(next) { letters_complete(next, c, count - 1) }
+  if count > 0 and scan.next(c) is some(next) { repeated_char_completes(next, c, count - 1) }
 }
 
 pub proof fn longest_value_is_allowed(part: Part, free_text: FreeChar) {
@@ -69,7 +72,7 @@ pub proof fn longest_value_is_allowed(part: Part, free_text: FreeChar) {
   if part is :blank(blank) {
     if blank.kind is :amount { ones_complete(blank.kind.start(), blank.max) }
     if blank.kind is :code | :text | :digits | :name {
-      letters_complete(blank.kind.start(), filler(blank.kind, free_text), blank.max)
+      repeated_char_completes(blank.kind.start(), filler(blank.kind, free_text), blank.max)
     }
   }
 }

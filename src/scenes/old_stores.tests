@@ -12,10 +12,10 @@ with scenarios
 
 // A build from before those two limits wrote this. In it, DUKA has "{date} " 41 times approved,
 // then "Your code is {code:06}." pending, and then "Your code is {code:6}." returned.
-const old_data = embed "../old_data/"
+const data_before_template_limits = embed "data_before_template_limits/"
 
 test "templates from before the limits still open, can be decided on, and pass messages" {
-  with_server_on(old_data, () => {
+  with_server_on(data_before_template_limits, () => {
     page = staff("amina").get("/senders/DUKA/templates")
     padded = "/senders/DUKA/templates/{page.text_at("templates.1.id")}"
     dates = "/senders/DUKA/templates/{page.text_at("templates.2.id")}"
@@ -32,7 +32,7 @@ test "templates from before the limits still open, can be decided on, and pass m
 // ## Before names and warnings
 
 // A build from before names and warnings wrote this, with one template approved for DUKA.
-const data_before_warnings = embed "../data_before_warnings/"
+const data_before_warnings = embed "data_before_warnings/"
 
 test "a template from before the warnings has them, and is otherwise as it was" {
   with_server_on(data_before_warnings, () => {
@@ -58,7 +58,7 @@ test "a template from before the warnings has them, and is otherwise as it was" 
 // Builds that couldn't approve a covered template wrote this. DUKA has `wide_otp` approved and
 // `tight_otp` covered. SOKO has "{text:30}ʼʼ{text:30} from your own Soko shop" approved, from when
 // ʼ counted as a letter. That covers the same with two "{name:30}", and then with two "{name:20}".
-const data_before_covered_approvals = embed "../data_before_covered_approvals/"
+const data_before_covered_approvals = embed "data_before_covered_approvals/"
 
 test "a template that an earlier build saved as covered can be approved" {
   with_server_on(data_before_covered_approvals, () => {
@@ -89,7 +89,7 @@ test "of the templates that a loose approval covers, only a tight one can be app
 // A build that read invisible characters as any others, and never renewed a quota, wrote this. DUKA
 // had "Pay at bit.ly/{code:6}" approved, with U+200B after the dot. Its key was then replaced, and
 // it submitted "Hello".
-const data_before_renewed_quotas = embed "../data_before_renewed_quotas/"
+const data_before_renewed_quotas = embed "data_before_renewed_quotas/"
 
 // DUKA's key in `data_before_renewed_quotas`.
 const saved_key = "b49c50b4252ee1abc122694c625ba5ea"
