@@ -1,35 +1,98 @@
 # Text message template review
 
-An HTTP service that reviews businesses' SMS templates for a messaging gateway. A template that an
-approved one already covers skips review, and one that's loose enough to hide any message is stopped.
-Reviewers approve or return the rest, and the gateway asks which approval covers each message.
+Businesses that use a messaging gateway must have the wording of their text messages approved before
+they send them. This HTTP service keeps those approvals. A business submits a *template*, which is fixed
+text with blanks for such things as names, amounts and dates. A reviewer approves or returns it, and the
+gateway then asks, of each message, whether it fits one of that business's approved templates.
+
+Two kinds of template never reach the reviewers' queue. One skips review if an approved template already
+*covers* it, which means that all of its messages fit that one. Another is stopped as *too loose* if its
+blanks have enough room to hide any message.
+
+## Trying it
+
+Run these commands from this folder. They need `stet`, `jq` and `curl` 7.82 or later, and port 8080 has to
+be free.
+
+```sh
+stet build
+
+# Name the staff, each with a secret token of 16 characters or more.
+export ADMIN_TOKENS=root:[REDACTED]
+export REVIEWER_TOKENS=amina:[REDACTED],otieno:change-me-otieno-token
+export GATEWAY_TOKENS=smsc:[REDACTED]
+
+# Start the server on an empty data folder, and wait until it's up.
+DATA=$(mktemp -d) tmp/main &
+SERVER=$!
+URL=http://127.0.0.1:8080
+curl -s --retry 10 --retry-connrefused -o /dev/null $URL/healthz
+
+# The admin registers a sender ID, and gets a key for its business.
+KEY=$(curl -s $URL/senders -H 'Authorization: Bearer [REDACTED]' \
+  --json '{"sender": "DUKA"}' | jq -r .key)
+
+# The business submits a template.
+ID=$(curl -s $URL/senders/DUKA/templates -H "Authorization: Bearer $KEY" \
+  --json '{"category": "transactional", "text": "Dear {name:20}, we got KES {amount:9} on {date}."}' \
+  | jq -r .id)
+
+# A reviewer approves it.
+curl -s -X POST $URL/senders/DUKA/templates/$ID/approve \
+  -H 'Authorization: Bearer [REDACTED]' | jq .status
+
+# The gateway asks about a message.
+curl -s $URL/check -H 'Authorization: Bearer [REDACTED]' \
+  --json '{"sender": "DUKA", "message": "Dear Wanjiku, we got KES 1,500.00 on 08/01/2027."}' | jq -c .
+
+kill $SERVER
+```
+
+Among the server's log lines, you'll see `"approved"`, and then
+`{"passes":true,"approval":{"id":"…","category":"transactional"}}`. A message that fits no approval gets
+`{"passes":false}`, also with status 200. If it fits several, the oldest promotion is named, or else the
+oldest template.
 
 ## Running it
 
-Build it with `stet build`. Then name its staff, each with a secret token of 16 characters or more:
+The server listens on `HOST` (127.0.0.1) and `PORT` (8080), and keeps its data in the folder `DATA` (data).
+**Back up that folder before you upgrade,** since an earlier release may refuse the data afterward.
 
-    export ADMIN_TOKENS=root:[REDACTED]
-    export REVIEWER_TOKENS=amina:[REDACTED],otieno:change-me-otieno-token
-    export GATEWAY_TOKENS=smsc:[REDACTED]
-    tmp/main
+These limits are worth knowing before you rely on it:
+- Give each token one role, and each reviewer one name. A token that's listed under two roles gets just one
+  of them. `amina` and `Amina` are two reviewers, who together can approve a promotion.
+- `{name}` stops some real names, such as `J. Kamau`, and those with double spaces or combining accents.
+- Approving a promotion relabels the transactional messages that fit it, so the gateway is told that they're
+  promotions. The reviewer isn't warned of that.
+- Letters that look like dots, such as `ㆍ`, count as fixed text. So a template with no readable word can be
+  within the limits on looseness.
+- A reviewer who mistypes a sender gets an empty list, and no error.
+- One sender's flood can bury others in the queue, fill the server's memory or get others' checks refused.
+  Thousands of overlapping approvals also make that sender's submissions and checks slow.
+- If a crash damages the last write, that write is dropped at the next start, even if it was a revocation.
 
-It listens on `HOST` (127.0.0.1) and `PORT` (8080), and keeps its data in the folder `DATA` (data).
-Below, `$KEY` is the first reply's `key`, and `$ID` is the second's `id`.
+## What's proved, in short
 
-    curl 127.0.0.1:8080/senders -H 'Authorization: Bearer [REDACTED]' \
-      --json '{"sender": "DUKA"}'
+A proof covers every input, while a test covers only those that it tries. These things are proved:
+- A message passes just when it fits a template that's approved for its own sender.
+- A template skips review only if all of its messages fit one approval of the same sender.
+- An approval has a reviewer's signature, and a promotion's has two different reviewers'.
+- A template that's too loose is never approved, though an earlier release may have approved one. A short
+  scam can be within the limits, so a reviewer still has to judge the blanks.
+- No template is ever reworded or removed.
+- No message is longer, or takes more SMS parts, than the reviewer was told.
 
-    curl 127.0.0.1:8080/senders/DUKA/templates -H "Authorization: Bearer $KEY" \
-      --json '{"category": "transactional", "text": "Dear {name:20}, we got KES {amount:9} on {date}."}'
+The proofs start from a template that has already been read into fixed text and blanks, and they trust the
+library that stores the data. Those of a check and of a length are about the function that works out the
+answer, and not the route that sends it.
 
-    curl -X POST 127.0.0.1:8080/senders/DUKA/templates/$ID/approve \
-      -H 'Authorization: Bearer [REDACTED]'
+That a template's text is read correctly is only tested, as are the exact forms of amounts, dates, names,
+phones and times. So are signing in, the JSON of requests and replies, and that nothing acknowledged is lost
+in a crash. That one business learns nothing of another's templates is partly proved and partly tested.
+[The full account](#whats-proved-and-whats-tested-in-full) is at the end of this page.
 
-    curl 127.0.0.1:8080/check -H 'Authorization: Bearer [REDACTED]' \
-      --json '{"sender": "DUKA", "message": "Dear Wanjiku, we got KES 1,500.00 on 08/01/2027."}'
-
-The last replies `{"passes":true,"approval":{"id":"…","category":"transactional"}}`. A message that no
-approval covers gets `{"passes":false}`, also with status 200.
+`stet prove` checks the proofs, and `stet test --scripts` runs the tests. NOTES.md has the rules that must
+always hold, and AGENTS.md says where things are in the code.
 
 ## Routes
 
@@ -47,8 +110,9 @@ approval covers gets `{"passes":false}`, also with status 200.
 | `POST /check` | gateway | `sender`, `message` | Says which approval covers a message |
 | `GET /healthz` | anyone | | Says that the server is up |
 
-A list takes `?limit=` (1 to 100) and `?from=`, which is the last page's `next`. An error has an `error`
-code and a `message`. To retry a submission safely, send an `Idempotency-Key` header.
+A list takes `?limit=` (1 to 100, and 50 if it's left out) and `?from=`, which is the last page's `next`. An
+error has an `error` code and a `message`. To retry a submission or a decision safely for about a day, send
+an `Idempotency-Key` header. NOTES.md says what a repeat gets.
 
 A sender may submit 5,000 templates, whatever becomes of them, and further ones get 409. Only those since its
 key was last replaced count, so that's how an admin makes room after a stolen key or a retry loop. The
@@ -71,7 +135,8 @@ earlier templates stay as they are, so a sender may come to hold over 5,000.
 gets 400 `bad_length`, and a template of over 40 blanks gets 400 `too_many_blanks`, even if an approval
 covers it. A date with a length gets 400 `date_with_length`, and a phone or a time with one gets 400
 `unwanted_length`. All else is fixed text, where `{{` and `}}` stand for braces. The `category` is
-`transactional`, which needs one reviewer's signature, or `promotion`, which needs two.
+`transactional`, which needs one reviewer's signature, or `promotion`, which needs two. Only an approved
+promotion can cover a promotion.
 
 | `status` | Meaning |
 |-|-|
@@ -151,7 +216,7 @@ From step 2, the tight template is an approval like any other, with no `covered_
 `submitted_at`, and "oldest" goes by submission, so a check doesn't name it before step 4. If the wide one
 is revoked too soon, approving the `lapsed` one gets 409 `not_pending`, and it has to be submitted again.
 
-## What's proved, and what's tested
+## What's proved and what's tested, in full
 
 The proofs hold for every input, but they share these gaps:
 - They start from a template as it was read into fixed text and blanks. That its text is read correctly
@@ -234,6 +299,7 @@ store's, and a sender has submitted at most 5,000 templates since its key was la
   amounts, codes and digits take up to 15 characters, and names and free text up to 40.
 - That a sender's ids sort in the order of submission, so that the first is the oldest, and that the
   queue goes by `submitted_at`.
+- That a return or a revocation makes the searches that it should, and puts each answer in the right field.
 - That a revocation's search isn't cut short among 5,000 ordinary approvals, that it allows for decisions
   made meanwhile, and that if a search runs out of time, the return or revocation is saved and its reply has
   `search_cut_short` and what it had found. Lack of room takes the same path, but no test brings it about.
